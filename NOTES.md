@@ -1,0 +1,21 @@
+# Notes
+
+## Open questions about the spec
+- **May an edit be applied twice after a crash?** The spec only asks for order, but a replay would
+  take a page back to an older edit. So readers save edits and their position in one step, in one
+  store, and nothing is replayed. That store and the feed never crash. Only readers do.
+- **Does a page carry on after a gap?** Yes. The gap is reported, and the page's later edits are
+  applied, still in order. Stopping would only let more edits expire.
+- **What if a parent has expired altogether, and is no longer listed?** It still isn't assumed
+  finished. A reader asks for it by name, and finishes it like any other log, with a gap.
+
+## Rules that must always hold
+1. A page's edits are applied in the order in which they were made, and none is applied twice.
+2. A log isn't started until all of its parents are finished. A merged log waits for both.
+3. A log is finished only when it's closed and has been read to its end. Being absent from a
+   listing never finishes it.
+4. No edit goes missing silently. Each one that the readers pass is either applied or reported in a
+   gap, and a gap holds only edits that had expired.
+5. A saved position never goes back, and a reader that has lost a log can't save to it.
+6. While a reader is running and can be reached, the work gets done: a crashed reader's logs are
+   inherited, and the ready logs are shared evenly.
