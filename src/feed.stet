@@ -1,0 +1,77 @@
+// The encyclopedia's change feed: logs of edits that split and merge. It knows nothing of readers.
+import ./titles { Titles }
+
+// Logs are numbered in the order that they were opened, so a parent comes before its children.
+pub type LogId = Size
+
+// Edits are numbered across the whole feed, in the order that they were made.
+pub data Edit { number: Size, at: Duration, page: Text, summary: Text }
+
+pub data ChangeLog {
+  titles: Titles,
+  parents: List<LogId>,
+  opened_at: Duration,
+  edits: List<Edit> = [],
+  is_closed: Bool = false,
+}
+
+pub table Refusal  | message: Str {
+  closed           | "a closed log can't be split or merged"
+  boundary_outside | "the boundary has to be inside the log's titles"
+  not_neighbors    | "only two neighboring logs can be merged"
+}
+
+pub type Feed {
+  pub readonly logs: List<ChangeLog>,
+  pub readonly now: Duration = 0s,
+  pub readonly edit_count: Size = 0,
+  open_logs: List<LogId>,  // Lets `publish` skip the closed logs.
+}
+
+// A feed begins with one log, which holds every page.
+pub fn Feed.new() -> Feed {
+  Feed { logs: [ChangeLog { titles: Titles {}, parents: [], opened_at: 0s }], open_logs: [0] }
+}
+
+pub fn Feed.advance(edit self, to: Duration) {
+  require to >= @now
+
+  @now = to
+}
+
+pub fn Feed.publish(edit self, page: Str, summary: Str) {
+  log = @open_logs.first_where(id => @logs[id].titles.has(page))
+    else panic("the open logs cover every title")
+  @logs[log].edits.push(Edit { number: @edit_count, at: @now, page, summary })
+  @edit_count += 1
+}
+
+// Closes a log and opens two: first for its titles before the boundary, and then for the rest.
+pub fn Feed.split(edit self, parent: LogId, boundary: Str) {
+  if @logs[parent].is_closed { fail Refusal.closed }
+  (left, right) = @logs[parent].titles.split(boundary) else fail Refusal.boundary_outside
+  @close(parent)
+  @open(left, [parent])
+  @open(right, [parent])
+}
+
+// Closes two neighbors, given in either order, and opens one log for the titles of both.
+pub fn Feed.merge(edit self, one: LogId, other: LogId) {
+  if @logs[one].is_closed or @logs[other].is_closed { fail Refusal.closed }
+  is_in_order = @logs[one].titles.from < @logs[other].titles.from
+  (left, right) = if is_in_order { (one, other) } else { (other, one) }
+  titles = @logs[left].titles.join(@logs[right].titles) else fail Refusal.not_neighbors
+  @close(left)
+  @close(right)
+  @open(titles, [left, right])
+}
+
+fn Feed.close(edit self, log: LogId) {
+  @logs[log].is_closed = true
+  @open_logs.retain(id => id != log)
+}
+
+fn Feed.open(edit self, take titles: Titles, take parents: List<LogId>) {
+  @open_logs.push(@logs.size)
+  @logs.push(ChangeLog { titles, parents, opened_at: @now })
+}
