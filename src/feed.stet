@@ -12,8 +12,24 @@ pub data ChangeLog {
   parents: List<LogId>,
   opened_at: Duration,
   edits: List<Edit> = [],
-  is_closed: Bool = false,
+  closed_at: Duration? = none,
 }
+
+pub fn ChangeLog.is_closed(self) -> Bool { @closed_at is not none }
+
+// The answer to a read at the position `from`. The edits in `from..start` had expired.
+pub data Batch {
+  log: LogId,
+  from: Size,
+  start: Size,
+  edits: List<Edit>,
+  is_last: Bool,  // The log is closed, and has nothing after these edits.
+}
+
+pub fn Batch.end(self) -> Size { @start + @edits.size }
+
+// All that a listing says about one log.
+pub data Listed { log: LogId, parents: List<LogId> }
 
 pub table Refusal  | message: Str {
   closed           | "a closed log can't be split or merged"
@@ -23,14 +39,16 @@ pub table Refusal  | message: Str {
 
 pub type Feed {
   pub readonly logs: List<ChangeLog>,
+  pub readonly retention: Duration,
   pub readonly now: Duration = 0s,
   pub readonly edit_count: Size = 0,
   open_logs: List<LogId>,  // Lets `publish` skip the closed logs.
 }
 
 // A feed begins with one log, which holds every page.
-pub fn Feed.new() -> Feed {
-  Feed { logs: [ChangeLog { titles: Titles {}, parents: [], opened_at: 0s }], open_logs: [0] }
+pub fn Feed.new(retention: Duration) -> Feed {
+  root = ChangeLog { titles: Titles {}, parents: [], opened_at: 0s }
+  Feed { logs: [root], retention, open_logs: [0] }
 }
 
 pub fn Feed.advance(edit self, to: Duration) {
@@ -48,7 +66,7 @@ pub fn Feed.publish(edit self, page: Str, summary: Str) {
 
 // Closes a log and opens two: first for its titles before the boundary, and then for the rest.
 pub fn Feed.split(edit self, parent: LogId, boundary: Str) {
-  if @logs[parent].is_closed { fail Refusal.closed }
+  if @logs[parent].is_closed() { fail Refusal.closed }
   (left, right) = @logs[parent].titles.split(boundary) else fail Refusal.boundary_outside
   @close(parent)
   @open(left, [parent])
@@ -57,7 +75,7 @@ pub fn Feed.split(edit self, parent: LogId, boundary: Str) {
 
 // Closes two neighbors, given in either order, and opens one log for the titles of both.
 pub fn Feed.merge(edit self, one: LogId, other: LogId) {
-  if @logs[one].is_closed or @logs[other].is_closed { fail Refusal.closed }
+  if @logs[one].is_closed() or @logs[other].is_closed() { fail Refusal.closed }
   is_in_order = @logs[one].titles.from < @logs[other].titles.from
   (left, right) = if is_in_order { (one, other) } else { (other, one) }
   titles = @logs[left].titles.join(@logs[right].titles) else fail Refusal.not_neighbors
@@ -67,11 +85,47 @@ pub fn Feed.merge(edit self, one: LogId, other: LogId) {
 }
 
 fn Feed.close(edit self, log: LogId) {
-  @logs[log].is_closed = true
+  @logs[log].closed_at = @now
   @open_logs.retain(id => id != log)
 }
 
 fn Feed.open(edit self, take titles: Titles, take parents: List<LogId>) {
   @open_logs.push(@logs.size)
   @logs.push(ChangeLog { titles, parents, opened_at: @now })
+}
+
+pub fn Feed.has_expired(self, made_at: Duration) -> Bool { @now - made_at >= @retention }
+
+// The position of the first edit, at or after `from`, that the log still keeps.
+pub fn Feed.first_kept(self, log: LogId, from: Size) -> Size {
+  edits = @logs[log].edits
+  var position = from
+  while position < edits.size and @has_expired(edits[position].at) { position += 1 }
+  position
+}
+
+pub fn Feed.read(self, log: LogId, from: Size, max_edits: Size) -> Batch {
+  require log < @logs.size, from <= @logs[log].edits.size
+
+  edits = @logs[log].edits
+  start = @first_kept(log, from)
+  end = min(start + max_edits, edits.size)
+  is_last = @logs[log].is_closed() and end == edits.size
+  Batch { log, from, start, edits: copy edits[start..end], is_last }
+}
+
+// A log is retired once it has been closed for so long that all of its edits have expired.
+pub fn Feed.is_retired(self, log: LogId) -> Bool {
+  @logs[log].closed_at is some(closed_at) and @has_expired(closed_at)
+}
+
+// Lists the logs that aren't `left_out`. A retired log is listed only if it's `wanted` by name.
+pub fn Feed.list(self, wanted: Set<LogId>, left_out: Set<LogId>) -> List<Listed> {
+  var listing = List<Listed>()
+  for log in 0..@logs.size {
+    if left_out.has(log) or (@is_retired(log) and not wanted.has(log)) { continue }
+    listing.push(Listed { log, parents: @logs[log].parents })
+  }
+
+  listing
 }
