@@ -1,0 +1,72 @@
+// The rules that each reader follows. It's driven by ticks and replies, and returns the requests to
+// send. It never waits for a reply: each tick asks again, so a lost message only costs time.
+import ./feed { Batch, LogId }
+import ./knowledge { Knowledge }
+import ./messages { Reply, Request }
+import ./sharing
+import ./store { Lease, ReaderId, Roster }
+
+// All of this is lost in a crash, and can be learned again.
+pub type Reader {
+  pub readonly id: ReaderId,
+  pub readonly known: Knowledge,
+  lease_time: Duration,  // How long a peer may be silent before its logs are taken.
+  latest_roster: Duration? = none,
+}
+
+pub fn Reader.new(id: ReaderId, lease_time: Duration) -> Reader {
+  Reader { id, known: Knowledge.new(), lease_time }
+}
+
+pub fn Reader.tick(self) -> List<Request> {
+  var requests: List<Request> = [:check_in, :list(@known.missing_parents())]
+  for log, lease in @known.leases {
+    if @holds(lease) { requests.push(:read_log(log, lease.position)) }
+  }
+
+  requests
+}
+
+pub fn Reader.receive(edit self, reply: Reply) -> List<Request> {
+  match reply {
+    :listing(listing) => {
+      @known.learn_listing(listing)
+      []
+    }
+    :batch(batch) => if @should_save(batch) { [:save(batch)] } else { [] }
+    :roster(roster) => @follow_roster(roster)
+    :lease(log, lease) => @follow_lease(log, lease)
+  }
+}
+
+fn Reader.holds(self, lease: Lease) -> Bool { lease.owner == @id and not lease.is_finished }
+
+// A batch is worth saving if it's the next in a log of ours, and has edits, a gap or the log's end.
+fn Reader.should_save(self, batch: Batch) -> Bool {
+  lease = @known.leases.get(batch.log) else return false
+  @holds(lease) and batch.from == lease.position and (batch.end() > batch.from or batch.is_last)
+}
+
+// Reads on without waiting for a tick. Only news does that, or repeated replies would multiply.
+fn Reader.follow_lease(edit self, log: LogId, lease: Lease) -> List<Request> {
+  is_news = @known.learn_lease(log, lease)
+  if is_news and @holds(lease) { [:read_log(log, lease.position)] } else { [] }
+}
+
+// Catches up with the store, starts the logs that are ready, and claims this reader's share.
+fn Reader.follow_roster(edit self, roster: Roster) -> List<Request> {
+  if @latest_roster is some(latest) and roster.taken_at <= latest { return [] }
+  @latest_roster = roster.taken_at
+
+  var requests = List<Request>()
+  for log, lease in roster.leases { requests.append(@follow_lease(log, lease)) }
+  for log in @known.logs_to_start() { requests.push(:start(log)) }
+  requests + @claims(roster)
+}
+
+fn Reader.claims(self, roster: Roster) -> List<Request> {
+  shares = sharing.shares(roster, @lease_time)
+  ours = shares.first_where(share => share.reader == @id) else return []
+  unheld = ours.logs.filter(log => roster.leases[log].owner != @id)
+  unheld.map(log => Request.claim_lease(log, roster.leases[log].term))
+}
