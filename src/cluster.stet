@@ -1,0 +1,114 @@
+// The feed, the store, the readers and the messages between them, with a method for each thing that
+// can happen. The caller chooses the order, and may deliver a message late, often or never.
+import ./feed { Feed, LogId }
+import ./messages { Reply, Request }
+import ./reader { Reader }
+import ./store { ReaderId, Store }
+
+pub type Count = Size where it >= 1
+
+pub data Config {
+  reader_count: Count,
+  batch_size: Count,
+  retention: Duration,
+  lease_time: Duration,
+}
+
+// Messages are numbered in the order that they were sent.
+pub type MessageId = Size
+
+// A request from this reader, or a reply to it.
+pub data Message { reader: ReaderId, body: Body }
+pub type Body = request(Request) | reply(Reply)
+
+pub type Cluster {
+  pub readonly config: Config,
+  pub readonly feed: Feed,
+  pub readonly store: Store,
+  pub readonly readers: List<Reader?>,  // A reader that has crashed is none.
+  pub readonly in_flight: Map<MessageId, Message> = Map(),
+  pub readonly sent_count: Size = 0,
+}
+
+pub fn Cluster.new(config: Config) -> Cluster {
+  Cluster {
+    config,
+    feed: Feed.new(config.retention),
+    store: Store.new(),
+    readers: List<Reader?>.filled_by(config.reader_count, id => Reader(id, config.lease_time)),
+  }
+}
+
+pub fn Cluster.advance(edit self, to: Duration) { @feed.advance(to) }
+pub fn Cluster.publish(edit self, page: Str, summary: Str) { @feed.publish(page, summary) }
+pub fn Cluster.split(edit self, parent: LogId, boundary: Str) { @feed.split(parent, boundary) }
+pub fn Cluster.merge(edit self, one: LogId, other: LogId) { @feed.merge(one, other) }
+
+pub fn Cluster.crash(edit self, id: ReaderId) { @readers[id] = none }
+pub fn Cluster.restart(edit self, id: ReaderId) { @readers[id] = Reader(id, @config.lease_time) }
+
+pub fn Cluster.tick(edit self, id: ReaderId) {
+  running = @readers[id] else return
+  @send_requests(id, running.tick())
+}
+
+// The message stays in flight until it's discarded. If it asks for a listing, that will be missing
+// the logs in `left_out`.
+pub fn Cluster.deliver(edit self, id: MessageId, left_out: Set<LogId>) {
+  message = @in_flight[id]
+  match message.body {
+    :request(request) => @serve(message.reader, request, left_out)
+    :reply(reply) => {
+      edit running = @readers[message.reader] else return
+      requests = running.receive(reply)
+      @send_requests(message.reader, requests)
+    }
+  }
+}
+
+pub fn Cluster.discard(edit self, id: MessageId) { _ = @in_flight.swap_remove(id) }
+
+fn Cluster.serve(edit self, from: ReaderId, request: Request, left_out: Set<LogId>) {
+  match request {
+    :list(wanted) => @send(from, :reply(:listing(@feed.list(wanted, left_out))))
+    :read_log(log, position) => {
+      @send(from, :reply(:batch(@feed.read(log, position, @config.batch_size))))
+    }
+    :check_in => {
+      @store.check_in(from, @feed.now)
+      @send(from, :reply(:roster(@store.roster(@feed.now))))
+    }
+    :start(log) => @store.start(log)
+    :claim_lease(log, term) => {
+      @store.claim_lease(from, log, term)
+      @send_lease(from, log)
+    }
+    :save(batch) => {
+      @store.save(from, batch)
+      @send_lease(from, batch.log)
+    }
+  }
+}
+
+fn Cluster.send_lease(edit self, to: ReaderId, log: LogId) {
+  @send(to, :reply(:lease(log, @store.leases[log])))
+}
+
+fn Cluster.send_requests(edit self, from: ReaderId, take requests: List<Request>) {
+  for request in take requests { @send(from, :request(request)) }
+}
+
+fn Cluster.send(edit self, reader: ReaderId, take body: Body) {
+  @in_flight[@sent_count] = Message { reader, body }
+  @sent_count += 1
+}
+
+// Whether every log has been read to its end, and every closed one is finished.
+pub fn Cluster.is_caught_up(self) -> Bool {
+  for id, log in @feed.logs {
+    lease = @store.leases.get(id) else return false
+    if lease.position < log.edits.size or lease.is_finished != log.is_closed() { return false }
+  }
+
+  true
+}

@@ -1,0 +1,66 @@
+import random
+import ./audit
+
+const pages: List<Text> = ["Ant", "Bee", "Cat", "Dog", "Eel", "Fox"]
+
+// Does one random thing. Any message may be picked, however old it is or often it was delivered.
+fn Cluster.take_random_step(edit self, edit rng: random.Rng) {
+  page = pages[rng.below(pages.size)]
+  someone = rng.below(@readers.size)
+  (log, other_log) = (LogId(rng.below(@feed.logs.size)), LogId(rng.below(@feed.logs.size)))
+  match rng.below(200) {
+    0 => @crash(someone)
+    1..=3 => @restart(someone)
+    4..=5 => @split(log, page) catch _ {}
+    6..=25 => @merge(log, other_log) catch _ {}
+    26..=35 => @publish(page, "")
+    36..=45 => @advance(@feed.now + 500ms)
+    46..=57 => @tick(someone)
+    else => if not @in_flight.is_empty() {
+      id = @in_flight.key_at(rng.below(@in_flight.size))
+      if rng.chance(0.9) {
+        @deliver(id, left_out: Set.of([log, other_log][..rng.below(3)]))
+      }
+
+      if rng.chance(0.8) { @discard(id) }
+    }
+  }
+}
+
+// A second passes, every reader ticks, and every message arrives.
+fn Cluster.take_calm_round(edit self) {
+  @advance(@feed.now + 1s)
+  for id in 0..@readers.size { @tick(id) }
+  while not @in_flight.is_empty() {
+    id = @in_flight.key_at(0)
+    @deliver(id, left_out: Set())
+    @discard(id)
+  }
+}
+
+test "the rules hold under any faults, and once those stop, the readers catch up and share evenly" (
+  seed: u32,
+) {
+  var rng = random.new(seed)
+  retention = [3s, 15s, 1h][rng.below(3)]
+  var cluster = Cluster(Config { reader_count: 3, batch_size: 2, retention, lease_time: 3s })
+  for _ in 0..100 {
+    before = cluster.store.leases
+    for _ in 0..15 { cluster.take_random_step(edit rng) }
+    audit.expect_rules_hold(cluster)
+    expect before.all((log, lease) => lease.position <= cluster.store.leases[log].position)
+  }
+
+  cluster.restart(0)
+  for _ in 0..10 + 4 * cluster.feed.logs.size { cluster.take_calm_round() }
+  audit.expect_rules_hold(cluster)
+  expect cluster.store.applied.size + cluster.store.gaps.sum(gap => gap.to - gap.from)
+    == cluster.feed.edit_count
+  expect cluster.is_caught_up()
+
+  running = cluster.readers.filter_map(each_reader => each_reader?.id)
+  held =
+    running.map(id => cluster.store.leases.count((_, l) => l.owner == id and not l.is_finished))
+  expect held.sum() == cluster.feed.logs.count(log => log.closed_at is none)
+  expect held.all(one => held.all(other => one <= other + 1))
+}
