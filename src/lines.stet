@@ -1,0 +1,42 @@
+// The layout that both input files share: each line is a time and then what happens at that time.
+// Blank lines, and those that begin with #, are skipped.
+import time
+
+pub data Line { number: Int, at: Duration, rest: Str }
+pub data BadLine { number: Int, problem: Text }
+
+pub fn Line.error(self, take problem: Text) -> BadLine { BadLine { number: @number, problem } }
+
+pub fn timed_lines(text: Str) -> List<Line> {
+  var lines = List<Line>()
+  for index, untrimmed in text.lines() {
+    line = untrimmed.trim()
+    first_word = line.words().first() else continue
+    if first_word.starts_with("#") { continue }
+
+    number = index + 1
+    at = parse_time(first_word)
+      else fail BadLine { number, problem: "expected a time such as 1.5s, but found {first_word}" }
+    if lines.last() is some(previous) and at < previous.at {
+      fail BadLine { number, problem: "{at} is earlier than the line before" }
+    }
+
+    lines.push(Line { number, at, rest: line[first_word.size..].trim() })
+  }
+
+  lines
+}
+
+fn parse_time(word: Str) -> Duration? {
+  at = try time.parse_duration(word)
+  if at >= 0s { at } else { none }
+}
+
+test "comments and blank lines are skipped, and times may tie" {
+  expect timed_lines("# a note\n\n 1m30s\ta b \r\n90s c")
+    == [Line { number: 3, at: 90s, rest: "a b" }, Line { number: 4, at: 90s, rest: "c" }]
+}
+
+test "a time that's missing, negative or out of order is refused" {
+  expect timed_lines(each("2s a\nsoon b", "\n-1s b", "2s a\n1s b")) fails BadLine { number: 2, .. }
+}
