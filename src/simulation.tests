@@ -1,0 +1,68 @@
+import ./audit
+
+const calm = Settings { reader_count: 2, batch_size: 3, retention: 1h, faults: Faults {}, seed: 1 }
+const rough = Faults { delay: 800ms, loss: 25, repeats: 25, lag: 4s, omissions: 50 }
+
+// Sixty edits, one every half second, to three pages in turn.
+fn steady_edits() -> List<PlannedEdit> {
+  pages = ["Ant", "Moth", "Zebra"]
+  List.filled_by(60, i => PlannedEdit { at: 500ms * i, page: pages[i % 3], summary: "{i}" })
+}
+
+fn run(settings: Settings, text: Str) -> Simulation {
+  var simulation = Simulation(settings, steady_edits())
+  for step in script.parse(text, settings.reader_count).steps {
+    simulation.run_to(step.at)
+    audit.expect_rules_hold(simulation.cluster)
+    simulation.perform(step.action)
+  }
+
+  simulation.run_to_end(patience: 2m)
+  audit.expect_rules_hold(simulation.cluster)
+  simulation
+}
+
+const eventful = """
+  3s split all at M into a m
+  6s crash r1
+  8s split m at T into m2 t
+  9s hide m2
+  10s disconnect r2
+  14s merge a m2 into a2
+  18s restart r1
+  20s merge a2 t into whole
+  24s reconnect r2
+  26s unhide m2
+  28s crash r3
+  """
+
+test "on a rough network, every page ends up with all of its edits, in order" (seed: u32) {
+  simulation = run(Settings { ..calm, reader_count: 3, faults: rough, seed }, eventful)
+  expect simulation.cluster.is_caught_up()
+  for page in ["Ant", "Moth", "Zebra"] {
+    expect simulation.cluster.store.applied.filter(e => e.page == page).map(e => e.summary)
+      == steady_edits().filter(e => e.page == page).map(e => e.summary)
+  }
+}
+
+test "with a short retention, what isn't applied is reported" (seed: u32) {
+  settings = Settings { ..calm, reader_count: 3, retention: 6s, faults: rough, seed }
+  result = run(settings, eventful).cluster.store
+  expect not result.gaps.is_empty()
+  expect result.applied.size + result.gaps.sum(gap => gap.to - gap.from) == 60
+}
+
+test "a crashed reader's log is inherited at its saved position" {
+  var simulation = run(calm, "10s crash r1")
+  handovers = simulation.take_events().filter(event => event.change is not :applied(_, _))
+  expect handovers.map(event => (event.at, Int(event.reader), event.change))
+    == [(1250ms, 0, :began), (15s, 1, :took_over(0, 20))]
+}
+
+test "a run that can't go on is given up, and one that can isn't" {
+  stuck = run(calm, each("5s crash r1\n5s crash r2", "5s split all at M into a m\n5s hide a"))
+  expect not stuck.cluster.is_caught_up() and 2m < stuck.now() < 3m
+
+  slow = Settings { ..calm, faults: each(Faults { lag: 10m }, Faults { delay: 20s }) }
+  expect run(slow, "5s split all at M into a m").cluster.is_caught_up()
+}
