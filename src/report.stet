@@ -1,0 +1,123 @@
+// Plays a script, and writes down what happened: a timeline, the pictures and a summary.
+import printf
+import ./edits { PlannedEdit }
+import ./events { Event }
+import ./feed { Edit }
+import ./picture
+import ./script { Action, Script, reader_name }
+import ./simulation { Settings, Simulation }
+import ./store { Gap }
+
+pub data Plan {
+  settings: Settings,
+  edits: List<PlannedEdit>,
+  script: Script,
+  patience: Duration,
+  lists_edits: Bool,
+}
+
+// A run is complete if the readers caught up, and lost nothing.
+pub data Report { text: Text, is_complete: Bool }
+
+type Narrator { run: Simulation, names: List<Text>, lists_edits: Bool, text: Text = "" }
+
+pub fn play(take plan: Plan) -> Report {
+  var narrator = Narrator {
+    run: Simulation(plan.settings, take plan.edits),
+    names: take plan.script.log_names,
+    lists_edits: plan.lists_edits,
+  }
+
+  for step in plan.script.steps {
+    narrator.run.run_to(step.at)
+    narrator.tell_events()
+    narrator.run.perform(step.action)
+    narrator.tell_action(step.action)
+  }
+
+  narrator.run.run_to_end(plan.patience)
+  narrator.tell_events()
+  narrator.tell_ending()
+  is_complete = narrator.run.cluster.is_caught_up() and narrator.run.cluster.store.gaps.is_empty()
+  Report { text: take narrator.text, is_complete }
+}
+
+fn Narrator.tell_action(edit self, action: Action) {
+  newest = @run.cluster.feed.logs.size - 1
+  line = match action {
+    :split(parent, boundary) =>
+      "{@names[parent]} splits at {boundary} into {@names[newest - 1]} and {@names[newest]}"
+    :merge(one, other) => "{@names[one]} and {@names[other]} merge into {@names[newest]}"
+    :hide(log) => "{@names[log]} is hidden from listings"
+    :unhide(log) => "{@names[log]} is no longer hidden"
+    :crash(id) => "{reader_name(id)} crashes"
+    :restart(id) => "{reader_name(id)} restarts"
+    :disconnect(id) => "{reader_name(id)} is disconnected"
+    :reconnect(id) => "{reader_name(id)} is reconnected"
+    :show => return @show("the logs so far:")
+  }
+
+  @say(@run.now(), line)
+}
+
+fn Narrator.tell_events(edit self) {
+  for event in @run.take_events() { @tell_event(event) }
+}
+
+fn Narrator.tell_event(edit self, event: Event) {
+  (who, log) = (reader_name(event.reader), copy @names[event.log])
+  match event.change {
+    :began => @say(event.at, "{who} begins {log}")
+    :took_over(from, position) =>
+      @say(event.at, "{who} takes over {log} from {reader_name(from)} at position {position}")
+    :found_gap(gap) => @say(event.at, "{who} reports a GAP in {@describe_gap(gap)}")
+    :applied(from, to) => if @lists_edits {
+      for index in from..to {
+        @say(
+          event.at,
+          "{who} applies from {log}: {describe_edit(@run.cluster.store.applied[index])}",
+        )
+      }
+    }
+    :finished => @say(event.at, "{who} finishes {log}")
+  }
+}
+
+fn describe_edit(made: Edit) -> Text {
+  "#{made.number + 1} {made.page}" + if made.summary.is_empty() { "" } else { " | {made.summary}" }
+}
+
+fn Narrator.describe_gap(self, gap: Gap) -> Text {
+  "{@names[gap.log]}: {edit_count(gap.to - gap.from)} expired unread, from position {gap.from}"
+}
+
+fn Narrator.tell_ending(edit self) {
+  is_caught_up = @run.cluster.is_caught_up()
+  @show(if is_caught_up { "the readers have caught up:" } else { "the readers are STUCK:" })
+
+  (source, saved) = (@run.cluster.feed, @run.cluster.store)
+  lost = saved.gaps.sum(gap => gap.to - gap.from)
+  unread = source.edit_count - saved.applied.size - lost
+  @text.add(
+    "{edit_count(source.edit_count)}: {saved.applied.size} applied, {lost} lost in gaps, {unread} unread\n"
+  )
+
+  // A reader only knows a gap's positions, but the simulator can say which pages it hurt.
+  for gap in saved.gaps {
+    pages = Set.of(source.logs[gap.log].edits[gap.from..gap.to].map(missed => missed.page))
+    line = "gap in {@describe_gap(gap)}, to {pages.keys().join(" | ")}"
+    @text.add("{printf.replace_control_chars(line)}\n")
+  }
+}
+
+fn edit_count(count: Int) -> Text { count.with_noun("edit", "edits") }
+
+fn Narrator.show(edit self, heading: Str) {
+  @say(@run.now(), heading)
+  @text.add("\n{picture.draw(@run.cluster, @run.network, @names)}\n")
+}
+
+fn Narrator.say(edit self, at: Duration, line: Str) {
+  time = "{at.seconds()}.{(at.ms() % 1000).zero_pad(3)}s"
+  @text.add("{time.pad_start(8)}  {printf.replace_control_chars(line)}\n")
+}

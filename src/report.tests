@@ -1,0 +1,74 @@
+import ./network { Faults }
+
+fn play_texts(edit_lines: Str, script_lines: Str, retention: Duration = 1h) -> Report {
+  play(Plan {
+    settings: Settings { reader_count: 2, batch_size: 3, retention, faults: Faults {}, seed: 1 },
+    edits: edits.parse(edit_lines),
+    script: script.parse(script_lines, 2),
+    patience: 10s,
+    lists_edits: true,
+  })
+}
+
+test "a page's edits wait for a crashed reader's log, and stay in order" {
+  report = play_texts(
+    "5s Moth | first\n7s Moth | second\n7s Ant",
+    "0s split all at M into a m\n4s crash r2\n6s merge a m into whole",
+  )
+  expect report.is_complete
+  expect report.text == """
+      0.000s  all splits at M into a and m
+      1.250s  r1 begins all
+      1.250s  r1 finishes all
+      1.750s  r1 begins a
+      2.000s  r2 begins m
+      4.000s  r2 crashes
+      6.000s  a and m merge into whole
+      6.250s  r1 finishes a
+      9.250s  r1 takes over m from r2 at position 0
+      9.250s  r1 applies from m: #1 Moth | first
+      9.250s  r1 finishes m
+     10.250s  r1 begins whole
+     10.250s  r1 applies from whole: #2 Moth | second
+     10.250s  r1 applies from whole: #3 Ant
+     10.500s  the readers have caught up:
+
+         log    titles  applied  status
+    *    all    ..          0/0  finished
+    |\\
+    * |  a      ..M         0/0  finished
+    | *  m      M..         1/1  finished
+    |/
+    @    whole  ..          2/2  read by r1
+
+    3 edits: 3 applied, 0 lost in gaps, 0 unread
+
+    """
+}
+
+test "a parent that has expired and left the listings is found, and reported as a gap" {
+  report = play_texts(
+    "1s Moth\n1s Ant\n1s Moth\n3s Zebra\n20s Moth",
+    "0s crash r1\n0s crash r2\n2s split all at M into a m\n4s merge a m into whole\n20s restart r1",
+    retention: 12s,
+  )
+  expect not report.is_complete
+  expect report.text.ends_with("""
+    5 edits: 1 applied, 4 lost in gaps, 0 unread
+    gap in all: 3 edits expired unread, from position 0, to Moth | Ant
+    gap in m: 1 edit expired unread, from position 0, to Zebra
+
+    """)
+  expect report.text.contains("r1 reports a GAP in all: 3 edits expired unread, from position 0\n")
+}
+
+test "a run that's stuck says so, and counts what's unread" {
+  report = play_texts("1s Ant", "0s hide all")
+  expect not report.is_complete and report.text.contains("the readers are STUCK:")
+  expect report.text.ends_with("1 edit: 0 applied, 0 lost in gaps, 1 unread\n")
+}
+
+test "a title can't send escape codes to the terminal" {
+  report = play_texts("1s \u{1b}[2J", "0s split all at \u{1b} into \u{1b} b", each(0s, 1h))
+  expect not report.text.contains("\u{1b}")
+}
