@@ -5,7 +5,7 @@ import ./messages { Reply, Request }
 import ./reader { Reader }
 import ./store { ReaderId, Store }
 
-pub type Count = Size where it >= 1
+pub type Count = Int where it >= 1
 
 pub data Config {
   reader_count: Count,

@@ -104,12 +104,12 @@ pub fn Feed.first_kept(self, log: LogId, from: Size) -> Size {
   position
 }
 
-pub fn Feed.read(self, log: LogId, from: Size, max_edits: Size) -> Batch {
-  require log < @logs.size, from <= @logs[log].edits.size
+pub fn Feed.read(self, log: LogId, from: Size, max_edits: Int) -> Batch {
+  require log < @logs.size, from <= @logs[log].edits.size, max_edits >= 1
 
   edits = @logs[log].edits
   start = @first_kept(log, from)
-  end = min(start + max_edits, edits.size)
+  end = start + min(max_edits, edits.size - start)
   is_last = @logs[log].is_closed() and end == edits.size
   Batch { log, from, start, edits: copy edits[start..end], is_last }
 }
