@@ -40,18 +40,13 @@ fn read_input<T: Owned>(file: cli.File, parse: fn(Str) -> T fails BadLine) -> T 
 }
 
 fn read_plan(options: Options) -> Plan {
+  reader_count = Size.of(options.readers) else fail BadInput { message: "--readers is too large" }
   Options { delay, loss, repeats, lag, retention, seed, .. } = options
   faults = Faults { delay, loss, repeats, lag, omissions: options.omit }
   Plan {
-    settings: Settings {
-      reader_count: options.readers,
-      batch_size: options.batch,
-      retention,
-      faults,
-      seed,
-    },
+    settings: Settings { reader_count, batch_size: options.batch, retention, faults, seed },
     edits: read_input(options.edits, text => edits.parse(text)),
-    script: read_input(options.script, text => script.parse(text, options.readers)),
+    script: read_input(options.script, text => script.parse(text, reader_count)),
     patience: options.patience,
     lists_edits: options.applied,
   }

@@ -44,7 +44,13 @@ test "bad input is refused before anything runs" with scenarios {
     expect run_command("edits x")
       == CommandResult { exit_code: 2, stderr: "follow: \"x\": no such file or folder\n" }
     expect run_command("edits edits").stderr.starts_with("follow: edits:2: expected split, merge")
-    for option in ["--readers 0", "--batch 0", "--loss 101", "--delay=-1s"] {
+    for option in [
+      "--readers 0",
+      "--readers {Int.max_value()}",
+      "--batch 0",
+      "--loss 101",
+      "--delay=-1s",
+    ] {
       result = run_command("edits script {option}")
       expect result.exit_code == 2 and result.stdout == ""
     }
