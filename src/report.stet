@@ -98,9 +98,8 @@ fn Narrator.tell_ending(edit self) {
   (source, saved) = (@run.cluster.feed, @run.cluster.store)
   lost = saved.gaps.sum(gap => gap.to - gap.from)
   unread = source.edit_count - saved.applied.size - lost
-  @text.add(
-    "{edit_count(source.edit_count)}: {saved.applied.size} applied, {lost} lost in gaps, {unread} unread\n"
-  )
+  @text.add("{edit_count(source.edit_count)}: {saved.applied.size.with_commas()} applied, ")
+  @text.add("{lost.with_commas()} lost in gaps, {unread.with_commas()} unread\n")
 
   // A reader only knows a gap's positions, but the simulator can say which pages it hurt.
   for gap in saved.gaps {

@@ -1,0 +1,80 @@
+#!/usr/bin/env python3
+# Runs the built program on a large random scenario, and checks what it prints against the spec.
+# usage: large.py [EDITS [RESHAPES]]
+import os
+import random
+import re
+import subprocess
+import sys
+
+EDITS = int(sys.argv[1]) if len(sys.argv) > 1 else 200_000
+RESHAPES = int(sys.argv[2]) if len(sys.argv) > 2 else 300
+READERS = 8
+MS_PER_RESHAPE = 2000
+rng = random.Random(1)
+
+
+def title(number):
+    return f"P{number:05}"
+
+
+def write_edits():
+    pages = [title(rng.randrange(20_000)) for _ in range(EDITS)]
+    with open("edits", "w") as file:
+        for number, page in enumerate(pages):
+            print(f"{number * RESHAPES * MS_PER_RESHAPE // EDITS}ms {page}", file=file)
+    return pages
+
+
+# Returns each log's parents.
+def write_script():
+    parents, open_logs, lines = {"all": []}, [("all", 0, 20_000)], []
+    for step in range(RESHAPES):
+        at = f"{step * MS_PER_RESHAPE}ms"
+        lane = rng.randrange(len(open_logs))
+        name, low, high = open_logs[lane]
+        if rng.random() > len(open_logs) / 30 and high - low > 1:
+            middle, left, right = rng.randrange(low + 1, high), f"a{step}", f"b{step}"
+            lines.append(f"{at} split {name} at {title(middle)} into {left} {right}")
+            open_logs[lane:lane + 1] = [(left, low, middle), (right, middle, high)]
+            parents[left] = parents[right] = [name]
+        elif lane + 1 < len(open_logs):
+            other, _, end = open_logs[lane + 1]
+            lines.append(f"{at} merge {name} {other} into m{step}")
+            open_logs[lane:lane + 2] = [(f"m{step}", low, end)]
+            parents[f"m{step}"] = [name, other]
+        fault = rng.choice(["crash", "disconnect"] + ["restart", "reconnect"] * 3)
+        lines.append(f"{at} {fault} r{rng.randrange(2, READERS + 1)}")
+    with open("script", "w") as file:
+        print("\n".join(lines), file=file)
+    return parents
+
+
+# Returns how many edits were lost in gaps.
+def check_run(pages, parents, retention):
+    options = f"--readers {READERS} --batch 100 --loss 10 --retention {retention} --applied"
+    command = [os.environ["PROGRAM"], "edits", "script", *options.split()]
+    run = subprocess.run(command, capture_output=True, text=True)
+    latest, finished, applied, lost = {}, set(), 0, 0
+    for line in run.stdout.splitlines():
+        if found := re.search(r"applies from (\w+): #(\d+) (\w+)", line):
+            log, number, page = found[1], int(found[2]), found[3]
+            assert pages[number - 1] == page and number > latest.get(page, 0), line
+            assert log not in finished, line
+            latest[page] = number
+            applied += 1
+        elif found := re.search(r"begins (\w+)", line):
+            assert finished.issuperset(parents[found[1]]), line
+        elif found := re.search(r"finishes (\w+)", line):
+            finished.add(found[1])
+        elif found := re.search(r"reports a GAP in \w+: ([\d,]+)", line):
+            lost += int(found[1].replace(",", ""))
+    assert applied + lost == EDITS, (applied, lost, run.stderr)
+    assert finished == {parent for each in parents.values() for parent in each}
+    assert run.returncode == (1 if lost else 0)
+    return lost
+
+
+pages, parents = write_edits(), write_script()
+assert check_run(pages, parents, retention="24h") == 0
+assert check_run(pages, parents, retention="4s") > 0
