@@ -44,6 +44,72 @@ pub type Feed {
   pub readonly edit_count: Size = 0,
   open_logs: List<LogId>,  // Lets `publish` skip the closed logs.
 }
+  claim every log in @open_logs { log < @logs.size and not @logs[log].is_closed() }
+  claim edits_are_in_place(@logs, @edit_count)
+  claim pages_move_forward(@logs)
+  claim titles_are_handed_down(@logs)
+
+pub spec fn edits_are_in_place(logs: [ChangeLog], edit_count: Int) -> Bool {
+  every log in 0..logs.size {
+    every made in logs[log].edits { logs[log].titles.has(made.page) and made.number < edit_count }
+  }
+}
+
+// Reading the logs one after another gives each page's edits in the order that they were made.
+pub spec fn pages_move_forward(logs: [ChangeLog]) -> Bool {
+  every a in 0..logs.size {
+    every b in a..logs.size {
+      every i, first in logs[a].edits {
+        every j, second in logs[b].edits {
+          if first.page == second.page and (a < b or i < j) { first.number < second.number }
+        }
+      }
+    }
+  }
+}
+
+// If two logs hold the same title, the older is closed, and is an ancestor of the newer.
+pub spec fn titles_are_handed_down(logs: [ChangeLog]) -> Bool {
+  every newer in 0..logs.size {
+    every older in 0..newer {
+      every title: Text {
+        if logs[older].titles.has(title) and logs[newer].titles.has(title) {
+          logs[older].is_closed() and hands_down(logs, older, logs[newer].parents, title, newer)
+        }
+      }
+    }
+  }
+}
+
+// One of the parents holds the title too, and is `older` or came between it and `newer`.
+pub spec fn hands_down(
+  logs: [ChangeLog],
+  older: Int,
+  parents: [LogId],
+  title: Str,
+  newer: Int,
+) -> Bool {
+  any parent in parents {
+    older <= parent < newer and parent < logs.size and logs[parent].titles.has(title)
+  }
+}
+
+// All that can happen to a feed: time passes, logs open and close, and open logs get new edits.
+pub spec fn Feed.grew_from(self, before: Feed) -> Bool {
+  @now >= before.now
+    and @retention == before.retention
+    and @edit_count >= before.edit_count
+    and @logs.size >= before.logs.size
+    and every log in 0..before.logs.size { @logs[log].grew_from(before.logs[log]) }
+}
+
+pub spec fn ChangeLog.grew_from(self, before: ChangeLog) -> Bool {
+  @titles == before.titles
+    and @parents == before.parents
+    and @edits.size >= before.edits.size
+    and (every i in 0..before.edits.size { @edits[i] == before.edits[i] })
+    and if before.is_closed() { @is_closed() and @edits.size == before.edits.size }
+}
 
 // A feed begins with one log, which holds every page.
 pub fn Feed.new(retention: Duration) -> Feed {
@@ -53,11 +119,14 @@ pub fn Feed.new(retention: Duration) -> Feed {
 
 pub fn Feed.advance(edit self, to: Duration) {
   require to >= @now
+  claim @grew_from(old self)
 
   @now = to
 }
 
 pub fn Feed.publish(edit self, page: Str, summary: Str) {
+  claim @grew_from(old self)
+
   log = @open_logs.first_where(id => @logs[id].titles.has(page))
     else panic("the open logs cover every title")
   @logs[log].edits.push(Edit { number: @edit_count, at: @now, page, summary })
@@ -66,6 +135,8 @@ pub fn Feed.publish(edit self, page: Str, summary: Str) {
 
 // Closes a log and opens two: first for its titles before the boundary, and then for the rest.
 pub fn Feed.split(edit self, parent: LogId, boundary: Str) {
+  claim @grew_from(old self)
+
   if @logs[parent].is_closed() { fail Refusal.closed }
   (left, right) = @logs[parent].titles.split(boundary) else fail Refusal.boundary_outside
   @close(parent)
@@ -75,6 +146,8 @@ pub fn Feed.split(edit self, parent: LogId, boundary: Str) {
 
 // Closes two neighbors, given in either order, and opens one log for the titles of both.
 pub fn Feed.merge(edit self, one: LogId, other: LogId) {
+  claim @grew_from(old self)
+
   if @logs[one].is_closed() or @logs[other].is_closed() { fail Refusal.closed }
   is_in_order = @logs[one].titles.from < @logs[other].titles.from
   (left, right) = if is_in_order { (one, other) } else { (other, one) }
@@ -90,6 +163,14 @@ fn Feed.close(edit self, log: LogId) {
 }
 
 fn Feed.open(edit self, take titles: Titles, take parents: List<LogId>) {
+  proved require every older in 0..@logs.size {
+    every title: Text {
+      if @logs[older].titles.has(title) and titles.has(title) {
+        @logs[older].is_closed() and hands_down(@logs, older, parents, title, @logs.size)
+      }
+    }
+  }
+
   @open_logs.push(@logs.size)
   @logs.push(ChangeLog { titles, parents, opened_at: @now })
 }
@@ -98,6 +179,10 @@ pub fn Feed.has_expired(self, made_at: Duration) -> Bool { @now - made_at >= @re
 
 // The position of the first edit, at or after `from`, that the log still keeps.
 pub fn Feed.first_kept(self, log: LogId, from: Size) -> Size {
+  require log < @logs.size, from <= @logs[log].edits.size
+  claim from <= result <= @logs[log].edits.size
+  claim every i in from..result { @has_expired(@logs[log].edits[i].at) }
+
   edits = @logs[log].edits
   var position = from
   while position < edits.size and @has_expired(edits[position].at) { position += 1 }
@@ -106,6 +191,7 @@ pub fn Feed.first_kept(self, log: LogId, from: Size) -> Size {
 
 pub fn Feed.read(self, log: LogId, from: Size, max_edits: Int) -> Batch {
   require log < @logs.size, from <= @logs[log].edits.size, max_edits >= 1
+  claim result.log == log and result.from == from and @is_true_batch(result)
 
   edits = @logs[log].edits
   start = @first_kept(log, from)
@@ -121,6 +207,8 @@ pub fn Feed.is_retired(self, log: LogId) -> Bool {
 
 // Lists the logs that aren't `left_out`. A retired log is listed only if it's `wanted` by name.
 pub fn Feed.list(self, wanted: Set<LogId>, left_out: Set<LogId>) -> List<Listed> {
+  claim every entry in result { @is_true_entry(entry) }
+
   var listing = List<Listed>()
   for log in 0..@logs.size {
     if left_out.has(log) or (@is_retired(log) and not wanted.has(log)) { continue }
@@ -128,4 +216,20 @@ pub fn Feed.list(self, wanted: Set<LogId>, left_out: Set<LogId>) -> List<Listed>
   }
 
   listing
+}
+
+// A batch skips only expired edits, copies the rest, and is last only at the end of a closed log.
+pub spec fn Feed.is_true_batch(self, batch: Batch) -> Bool {
+  if batch.log >= @logs.size { return false }
+  log = @logs[batch.log]
+  end = batch.start + batch.edits.size
+  batch.from <= batch.start
+    and end <= log.edits.size
+    and (every i in batch.from..batch.start { @now - log.edits[i].at >= @retention })
+    and (every i, made in batch.edits { made == log.edits[batch.start + i] })
+    and if batch.is_last { log.is_closed() and end == log.edits.size }
+}
+
+pub spec fn Feed.is_true_entry(self, entry: Listed) -> Bool {
+  entry.log < @logs.size and entry.parents == @logs[entry.log].parents
 }
