@@ -14,6 +14,10 @@ pub fn Knowledge.new() -> Knowledge { Knowledge {} }
 pub fn Knowledge.learn_listing(edit self, listing: [Listed]) {
   // Whatever a listing leaves out, it finishes no log.
   claim identical(@leases, old @leases)
+  claim every log, parents in @parents {
+    (old @parents).get(log) == parents
+      or any entry in listing { entry.log == log and entry.parents == parents }
+  }
 
   for entry in listing {
     if not @parents.has(entry.log) { @parents[entry.log] = entry.parents }
@@ -22,6 +26,13 @@ pub fn Knowledge.learn_listing(edit self, listing: [Listed]) {
 
 // Replies can overtake each other, so this ignores old news. Returns whether the lease was new.
 pub fn Knowledge.learn_lease(edit self, log: LogId, lease: Lease) -> ignorable Bool {
+  claim identical(@parents, old @parents)
+  claim every other: LogId {
+    if @is_finished(other) {
+      (old self).is_finished(other) or (other == log and lease.is_finished)
+    }
+  }
+
   if @leases.get(log) is some(known) and not lease.is_newer_than(known) { return false }
   @leases[log] = lease
   true
@@ -37,6 +48,8 @@ pub fn Knowledge.is_ready(self, log: LogId) -> Bool {
 }
 
 pub fn Knowledge.logs_to_start(self) -> List<LogId> {
+  claim every log in result { @is_ready(log) }
+
   @parents.keys().filter(log => not @leases.has(log) and @is_ready(log))
 }
 

@@ -19,6 +19,8 @@ pub fn Reader.new(id: ReaderId, lease_time: Duration) -> Reader {
 }
 
 pub fn Reader.tick(self) -> List<Request> {
+  claim every request in result { request is not :start(_) | :save(_) }
+
   var requests: List<Request> = [:check_in, :list(@known.missing_parents())]
   for log, lease in @known.leases {
     if @holds(lease) { requests.push(:read_log(log, lease.position)) }
@@ -28,6 +30,25 @@ pub fn Reader.tick(self) -> List<Request> {
 }
 
 pub fn Reader.receive(edit self, reply: Reply) -> List<Request> {
+  // A log is started only once it has been listed, and all of its parents are known to be finished.
+  claim every request in result {
+    if request is :start(log) { @known.is_ready(log) }
+  }
+
+  // A log is believed to be finished only on the store's word, and so never because of a listing.
+  claim every log: LogId {
+    if @known.is_finished(log) { (old @known).is_finished(log) or says_finished(reply, log) }
+  }
+
+  // Ancestry comes only from listings, and what's saved is a batch just as the feed sent it.
+  claim every log, parents in @known.parents {
+    (old @known).parents.get(log) == parents or says_parents(reply, log, parents)
+  }
+
+  claim every request in result {
+    if request is :save(saved) { reply is :batch(received) and saved == received }
+  }
+
   match reply {
     :listing(listing) => {
       @known.learn_listing(listing)
@@ -37,6 +58,19 @@ pub fn Reader.receive(edit self, reply: Reply) -> List<Request> {
     :roster(roster) => @follow_roster(roster)
     :lease(log, lease) => @follow_lease(log, lease)
   }
+}
+
+pub spec fn says_finished(reply: Reply, log: LogId) -> Bool {
+  match reply {
+    :roster(roster) => roster.leases.get(log) is some(lease) and lease.is_finished
+    :lease(about, lease) => about == log and lease.is_finished
+    :listing(_) | :batch(_) => false
+  }
+}
+
+pub spec fn says_parents(reply: Reply, log: LogId, parents: [LogId]) -> Bool {
+  reply is :listing(listing)
+    and any entry in listing { entry.log == log and entry.parents == parents }
 }
 
 fn Reader.holds(self, lease: Lease) -> Bool { lease.owner == @id and not lease.is_finished }
@@ -65,6 +99,8 @@ fn Reader.follow_roster(edit self, roster: Roster) -> List<Request> {
 }
 
 fn Reader.claims(self, roster: Roster) -> List<Request> {
+  claim every request in result { request is :claim_lease(_, _) }
+
   shares = sharing.shares(roster, @lease_time)
   ours = shares.first_where(share => share.reader == @id) else return []
   unheld = ours.logs.filter(log => roster.leases[log].owner != @id)
