@@ -3,6 +3,7 @@
 import ./feed { Feed, LogId }
 import ./messages { Reply, Request }
 import ./reader { Reader }
+import ./soundness
 import ./store { ReaderId, Store }
 
 pub type Count = Int where it >= 1

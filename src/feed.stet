@@ -100,7 +100,13 @@ pub spec fn Feed.grew_from(self, before: Feed) -> Bool {
     and @retention == before.retention
     and @edit_count >= before.edit_count
     and @logs.size >= before.logs.size
-    and every log in 0..before.logs.size { @logs[log].grew_from(before.logs[log]) }
+    and (every log in 0..before.logs.size { @logs[log].grew_from(before.logs[log]) })
+    and every log in 0..@logs.size {
+      every i, made in @logs[log].edits {
+        (log < before.logs.size and i < before.logs[log].edits.size)
+          or made.number >= before.edit_count
+      }
+    }
 }
 
 pub spec fn ChangeLog.grew_from(self, before: ChangeLog) -> Bool {

@@ -34,7 +34,7 @@ fn mark(state: Status) -> Text {
 
 fn Scene.cells(self, log: LogId) -> List<Text> {
   source = @nodes.feed.logs[log]
-  position = @nodes.store.leases.get(log)?.position else 0
+  position = @nodes.store.position(log)
   lost = @nodes.store.gaps.filter(gap => gap.log == log).sum(gap => gap.to - gap.from)
   expired = @nodes.feed.first_kept(log, position) - position
 

@@ -39,7 +39,7 @@ fn holder(nodes: Cluster, links: Network, reader: ReaderId) -> Holder {
 fn blockers(nodes: Cluster, links: Network, log: LogId) -> List<Blocker> {
   var found = List<Blocker>()
   for parent in nodes.feed.logs[log].parents {
-    if nodes.store.leases.get(parent)?.is_finished != true { found.push(:parent(parent)) }
+    if not nodes.store.is_finished(parent) { found.push(:parent(parent)) }
   }
 
   var is_anyone_working = false

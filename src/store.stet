@@ -35,19 +35,37 @@ pub type Store {
 
 pub fn Store.new() -> Store { Store {} }
 
+pub fn Store.is_finished(self, log: LogId) -> Bool {
+  @leases.get(log) is some(lease) and lease.is_finished
+}
+
+pub fn Store.position(self, log: LogId) -> Size { @leases.get(log)?.position else 0 }
+
 pub fn Store.roster(self, now: Duration) -> Roster {
   Roster { taken_at: now, leases: @leases, last_heard: @last_heard }
 }
 
-pub fn Store.check_in(edit self, reader: ReaderId, now: Duration) { @last_heard[reader] = now }
+pub fn Store.check_in(edit self, reader: ReaderId, now: Duration) {
+  claim @is_same_progress_as(old self) and identical(@leases, old @leases)
+
+  @last_heard[reader] = now
+}
 
 // Starts a log, by giving it a lease that anyone may claim. Doing so again changes nothing.
 pub fn Store.start(edit self, log: LogId) {
+  claim @is_same_progress_as(old self)
+  claim every other: LogId {
+    @leases.has(other) == (other == log or (old @leases).has(other))
+  }
+
   if not @leases.has(log) { @leases[log] = Lease {} }
 }
 
 // Gives the log to `reader`, unless it has finished or changed hands since the reader saw `term`.
 pub fn Store.claim_lease(edit self, reader: ReaderId, log: LogId, term: Size) {
+  claim @is_same_progress_as(old self)
+  claim every other: LogId { @leases.has(other) == (old @leases).has(other) }
+
   edit lease = @leases.get(log) else return
   if lease.is_finished or lease.term != term { return }
   lease.owner = reader
@@ -65,6 +83,11 @@ pub fn Store.accepts(self, reader: ReaderId, batch: Batch) -> Bool {
 pub fn Store.save(edit self, reader: ReaderId, batch: Batch) {
   // A reader that has lost the log changes nothing.
   claim if (old @leases).get(batch.log)?.owner != reader { identical(self, old self) }
+  claim if (old self).accepts(reader, batch) {
+    @is_after_saving(old self, batch)
+  } else {
+    identical(self, old self)
+  }
 
   if not @accepts(reader, batch) { return }
   if batch.from < batch.start {
@@ -75,4 +98,27 @@ pub fn Store.save(edit self, reader: ReaderId, batch: Batch) {
   edit lease = @leases[batch.log]
   lease.position = batch.end()
   lease.is_finished = batch.is_last
+}
+
+pub spec fn Store.is_same_progress_as(self, before: Store) -> Bool {
+  @applied == before.applied and @gaps == before.gaps and every log: LogId {
+    @position(log) == before.position(log) and @is_finished(log) == before.is_finished(log)
+  }
+}
+
+pub spec fn Store.is_after_saving(self, before: Store, batch: Batch) -> Bool {
+  gap = Gap { log: batch.log, from: batch.from, to: batch.start }
+  before.leases.has(batch.log)
+    and not before.is_finished(batch.log)
+    and before.position(batch.log) == batch.from
+    and @applied == before.applied + batch.edits
+    and @gaps == (if batch.from < batch.start { before.gaps + [gap] } else { before.gaps })
+    and @position(batch.log) == batch.start + batch.edits.size
+    and @is_finished(batch.log) == batch.is_last
+    and every log: LogId {
+      @leases.has(log) == before.leases.has(log)
+        and (log == batch.log
+          or (@position(log) == before.position(log)
+            and @is_finished(log) == before.is_finished(log)))
+    }
 }

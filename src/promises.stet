@@ -1,0 +1,56 @@
+// The spec's rules, as statements about the feed and the store. A Cluster is proved to keep them.
+import ./feed { Edit, Feed, LogId }
+import ./store { Store }
+
+// The numbers rise strictly, so no edit is applied twice either.
+pub spec fn pages_are_in_order(applied: [Edit]) -> Bool {
+  every later in 0..applied.size {
+    every earlier in 0..later {
+      if applied[earlier].page == applied[later].page {
+        applied[earlier].number < applied[later].number
+      }
+    }
+  }
+}
+
+pub spec fn may_start(source: Feed, saved: Store, log: LogId) -> Bool {
+  log < source.logs.size and every parent in source.logs[log].parents { saved.is_finished(parent) }
+}
+
+// A log has a lease from the moment that it's started.
+pub spec fn parents_finish_first(source: Feed, saved: Store) -> Bool {
+  every log: LogId {
+    if saved.leases.has(log) { may_start(source, saved, log) }
+  }
+}
+
+pub spec fn logs_finish_at_their_end(source: Feed, saved: Store) -> Bool {
+  every log in 0..source.logs.size {
+    saved.position(log) <= source.logs[log].edits.size
+      and if saved.is_finished(log) {
+        source.logs[log].is_closed() and saved.position(log) == source.logs[log].edits.size
+      }
+  }
+}
+
+pub spec fn is_in_a_gap(saved: Store, log: Int, at: Int) -> Bool {
+  any gap in saved.gaps { gap.log == log and gap.from <= at < gap.to }
+}
+
+pub spec fn nothing_is_skipped_silently(source: Feed, saved: Store) -> Bool {
+  every log in 0..source.logs.size {
+    every at, made in source.logs[log].edits {
+      if at < saved.position(log) { saved.applied.has(made) or is_in_a_gap(saved, log, at) }
+    }
+  }
+}
+
+pub spec fn gaps_have_expired(source: Feed, saved: Store) -> Bool {
+  every gap in saved.gaps {
+    gap.log < source.logs.size
+      and gap.to <= source.logs[gap.log].edits.size
+      and every at in gap.from..gap.to {
+        source.now - source.logs[gap.log].edits[at].at >= source.retention
+      }
+  }
+}

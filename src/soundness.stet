@@ -1,0 +1,94 @@
+// Why a Cluster keeps its promises. Every message, and all that a reader believes, is true. Since
+// the feed only grows and the store only moves on, it stays true however late it's acted on. And a
+// true request can't make the store break a promise.
+import ./feed { Batch, Feed, LogId }
+import ./knowledge { Knowledge }
+import ./messages { Reply, Request }
+import ./promises
+import ./store { Store }
+
+pub spec fn is_true_request(source: Feed, saved: Store, request: Request) -> Bool {
+  match request {
+    :start(log) => promises.may_start(source, saved, log)
+    :save(batch) => source.is_true_batch(batch)
+    :list(_) | :read_log(_, _) | :check_in | :claim_lease(_, _) => true
+  }
+}
+
+pub spec fn is_true_reply(source: Feed, saved: Store, reply: Reply) -> Bool {
+  match reply {
+    :listing(listing) => every entry in listing { source.is_true_entry(entry) }
+    :batch(batch) => source.is_true_batch(batch)
+    :roster(roster) => every log, lease in roster.leases {
+      if lease.is_finished { saved.is_finished(log) }
+    }
+    :lease(log, lease) => if lease.is_finished { saved.is_finished(log) } else { true }
+  }
+}
+
+pub spec fn is_true_knowledge(source: Feed, saved: Store, known: Knowledge) -> Bool {
+  (every log, parents in known.parents {
+    log < source.logs.size and parents == source.logs[log].parents
+  })
+    and every log: LogId {
+      if known.is_finished(log) { saved.is_finished(log) }
+    }
+}
+
+// Readers only look at parents, but that finishes every older log that shares a title.
+pub spec fn ancestors_are_finished(source: Feed, saved: Store) -> Bool {
+  every newer in 0..source.logs.size {
+    every older in 0..newer {
+      every title: Text {
+        if saved.leases.has(newer)
+            and source.logs[older].titles.has(title)
+            and source.logs[newer].titles.has(title) {
+          saved.is_finished(older)
+        }
+      }
+    }
+  }
+}
+
+// Each edit that has been applied is older than all of its page's edits that are still to come.
+pub spec fn applied_edits_come_first(source: Feed, saved: Store) -> Bool {
+  every done in saved.applied {
+    done.number < source.edit_count and every log in 0..source.logs.size {
+      every at, unread in source.logs[log].edits {
+        if at >= saved.position(log) and unread.page == done.page { done.number < unread.number }
+      }
+    }
+  }
+}
+
+pub spec fn is_sound(source: Feed, saved: Store) -> Bool {
+  promises.pages_are_in_order(saved.applied)
+    and promises.parents_finish_first(source, saved)
+    and promises.logs_finish_at_their_end(source, saved)
+    and promises.nothing_is_skipped_silently(source, saved)
+    and promises.gaps_have_expired(source, saved)
+    and ancestors_are_finished(source, saved)
+    and applied_edits_come_first(source, saved)
+}
+
+pub proof fn feed_grows(before: Feed, after: Feed, saved: Store) {
+  require is_sound(before, saved), after.grew_from(before)
+  claim is_sound(after, saved)
+}
+
+pub proof fn log_is_started(source: Feed, before: Store, after: Store, log: LogId) {
+  require is_sound(source, before), promises.may_start(source, before, log)
+  require after.is_same_progress_as(before)
+  require every other: LogId {
+    after.leases.has(other) == (other == log or before.leases.has(other))
+  }
+
+  claim is_sound(source, after)
+}
+
+pub proof fn batch_is_saved(source: Feed, before: Store, after: Store, batch: Batch) {
+  require is_sound(source, before),
+    source.is_true_batch(batch),
+    after.is_after_saving(before, batch)
+  claim is_sound(source, after)
+}
