@@ -2,6 +2,7 @@
 // can happen. The caller chooses the order, and may deliver a message late, often or never.
 import ./feed { Feed, LogId }
 import ./messages { Reply, Request }
+import ./promises
 import ./reader { Reader }
 import ./soundness
 import ./store { ReaderId, Store }
@@ -29,6 +30,26 @@ pub type Cluster {
   pub readonly readers: List<Reader?>,  // A reader that has crashed is none.
   pub readonly in_flight: Map<MessageId, Message> = Map(),
   pub readonly sent_count: Size = 0,
+}
+  claim promises.pages_are_in_order(@store.applied)
+  claim promises.parents_finish_first(@feed, @store)
+  claim promises.logs_finish_at_their_end(@feed, @store)
+  claim promises.nothing_is_skipped_silently(@feed, @store)
+  claim promises.gaps_have_expired(@feed, @store)
+
+  // The rest are what it takes to prove those.
+  claim soundness.ancestors_are_finished(@feed, @store)
+  claim soundness.applied_edits_come_first(@feed, @store)
+  claim every _, message in @in_flight { is_true_body(@feed, @store, message.body) }
+  claim every slot in @readers {
+    if slot is some(running) { soundness.is_true_knowledge(@feed, @store, running.known) }
+  }
+
+spec fn is_true_body(source: Feed, saved: Store, body: Body) -> Bool {
+  match body {
+    :request(request) => soundness.is_true_request(source, saved, request)
+    :reply(reply) => soundness.is_true_reply(source, saved, reply)
+  }
 }
 
 pub fn Cluster.new(config: Config) -> Cluster {
@@ -70,6 +91,8 @@ pub fn Cluster.deliver(edit self, id: MessageId, left_out: Set<LogId>) {
 pub fn Cluster.discard(edit self, id: MessageId) { _ = @in_flight.swap_remove(id) }
 
 fn Cluster.serve(edit self, from: ReaderId, request: Request, left_out: Set<LogId>) {
+  proved require soundness.is_true_request(@feed, @store, request)
+
   match request {
     :list(wanted) => @send(from, :reply(:listing(@feed.list(wanted, left_out))))
     :read_log(log, position) => {
@@ -96,10 +119,14 @@ fn Cluster.send_lease(edit self, to: ReaderId, log: LogId) {
 }
 
 fn Cluster.send_requests(edit self, from: ReaderId, take requests: List<Request>) {
+  proved require every request in requests { soundness.is_true_request(@feed, @store, request) }
+
   for request in take requests { @send(from, :request(request)) }
 }
 
 fn Cluster.send(edit self, reader: ReaderId, take body: Body) {
+  proved require is_true_body(@feed, @store, body)
+
   @in_flight[@sent_count] = Message { reader, body }
   @sent_count += 1
 }
