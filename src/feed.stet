@@ -133,6 +133,12 @@ pub fn Feed.advance(edit self, to: Duration) {
 pub fn Feed.publish(edit self, page: Str, summary: Str) {
   claim @grew_from(old self)
 
+  // The edit is added to a log, with the next number.
+  claim @edit_count == old @edit_count + 1
+  claim any log in @logs {
+    log.edits.last() == Edit { number: old @edit_count, at: @now, page, summary }
+  }
+
   log = @open_logs.first_where(id => @logs[id].titles.has(page))
     else panic("the open logs cover every title")
   @logs[log].edits.push(Edit { number: @edit_count, at: @now, page, summary })

@@ -54,3 +54,18 @@ pub spec fn gaps_have_expired(source: Feed, saved: Store) -> Bool {
       }
   }
 }
+
+pub spec fn only_real_edits_are_applied(source: Feed, saved: Store) -> Bool {
+  every done in saved.applied {
+    any log in 0..source.logs.size {
+      any at, made in source.logs[log].edits { at < saved.position(log) and made == done }
+    }
+  }
+}
+
+pub spec fn progress_is_kept(before: Store, after: Store) -> Bool {
+  every log: LogId {
+    after.position(log) >= before.position(log)
+      and (after.is_finished(log) or not before.is_finished(log))
+  }
+}

@@ -22,6 +22,10 @@ fn largest(shares: [Share]) -> Int {
 // Gives each unfinished log to one live reader, so that no share is two logs larger than another.
 // A log stays with its owner where that allows.
 pub fn shares(roster: Roster, lease_time: Duration) -> List<Share> {
+  claim every one in result {
+    every other in result { one.logs.size <= other.logs.size + 1 }
+  }
+
   var result = live_readers(roster, lease_time).map(reader => Share { reader })
   if result.is_empty() { return result }
 

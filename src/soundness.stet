@@ -67,6 +67,7 @@ pub spec fn is_sound(source: Feed, saved: Store) -> Bool {
     and promises.logs_finish_at_their_end(source, saved)
     and promises.nothing_is_skipped_silently(source, saved)
     and promises.gaps_have_expired(source, saved)
+    and promises.only_real_edits_are_applied(source, saved)
     and ancestors_are_finished(source, saved)
     and applied_edits_come_first(source, saved)
 }
