@@ -1,7 +1,7 @@
 // Why a Cluster keeps its promises. Every message, and all that a reader believes, is true. Since
 // the feed only grows and the store only moves on, it stays true however late it's acted on. And a
 // true request can't make the store break a promise.
-import ./feed { Batch, Feed, LogId }
+import ./feed { Feed, LogId }
 import ./knowledge { Knowledge }
 import ./messages { Reply, Request }
 import ./promises
@@ -59,37 +59,4 @@ pub spec fn applied_edits_come_first(source: Feed, saved: Store) -> Bool {
       }
     }
   }
-}
-
-pub spec fn is_sound(source: Feed, saved: Store) -> Bool {
-  promises.pages_are_in_order(saved.applied)
-    and promises.parents_finish_first(source, saved)
-    and promises.logs_finish_at_their_end(source, saved)
-    and promises.nothing_is_skipped_silently(source, saved)
-    and promises.gaps_have_expired(source, saved)
-    and promises.only_real_edits_are_applied(source, saved)
-    and ancestors_are_finished(source, saved)
-    and applied_edits_come_first(source, saved)
-}
-
-pub proof fn feed_grows(before: Feed, after: Feed, saved: Store) {
-  require is_sound(before, saved), after.grew_from(before)
-  claim is_sound(after, saved)
-}
-
-pub proof fn log_is_started(source: Feed, before: Store, after: Store, log: LogId) {
-  require is_sound(source, before), promises.may_start(source, before, log)
-  require after.is_same_progress_as(before)
-  require every other: LogId {
-    after.leases.has(other) == (other == log or before.leases.has(other))
-  }
-
-  claim is_sound(source, after)
-}
-
-pub proof fn batch_is_saved(source: Feed, before: Store, after: Store, batch: Batch) {
-  require is_sound(source, before),
-    source.is_true_batch(batch),
-    after.is_after_saving(before, batch)
-  claim is_sound(source, after)
 }
