@@ -19,3 +19,17 @@
 5. A saved position never goes back, and a reader that has lost a log can't save to it.
 6. While a reader is running and can be reached, the work gets done: a crashed reader's logs are
    inherited, and the ready logs are shared evenly.
+
+## Other rules
+- Titles are compared byte by byte, so `Zebra` comes before `ant`. A title that equals a split's
+  boundary goes to the second log. A boundary's words are joined by single spaces.
+- Edits with the same time are made in the file's order, and before any script line with that time.
+- An edit expires when it's exactly as old as the retention. It counts as unread until it's saved.
+- A gap is reported by the reader that reaches it. Until then, its edits show as "expired unread".
+- A closed log drops out of the listings once it has been closed for as long as the retention.
+- Hiding a log doesn't make a reader forget it, and a log that's started needs no listing.
+- Restarting a running reader wipes its memory. It resumes any logs that nobody has taken from it.
+- A log's name can't be used again. A mistake in either file is refused before the run begins.
+- After the last line of both files, the run goes on until the readers catch up. It's called stuck if
+  no log is discovered, started, read further or finished for `--patience`, plus `--lag` and the
+  time that a lease lasts. So a very lossy run may be called stuck, though it could still finish.
