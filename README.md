@@ -62,7 +62,7 @@ The feed begins with one log, named `all`, and the readers are `r1`, `r2` and so
 Readers talk only to the feed and to a store, which holds a lease and a position for each started
 log. Neither of those enforces the ancestry. Twice a second, each reader (src/reader.stet):
 
-1. Asks for a listing, and adds it to what it knows. It asks by name for any parent that it's missing.
+1. Asks for a listing, and adds it to what it knows. It asks for missing parents by name.
 2. Checks in with the store, and starts each listed log whose parents the store says are finished.
 3. Works out everyone's even share of the started logs, and claims its own. That takes over the logs
    of any peer that has been silent for 5s, or for ten times `--delay` if that's longer.
@@ -70,7 +70,8 @@ log. Neither of those enforces the ancestry. Twice a second, each reader (src/re
    and only for the log's current owner.
 
 A run's cost grows with its simulated time, even when nothing happens. An idle week takes about 2s.
-Two million edits through some 4,500 logs with 8 readers take about 8s and 530 MB.
+Two million edits through some 4,400 logs with 8 readers take about 8s and 530 MB. Each reader hears
+of every other, so the cost also grows with the square of `--readers`, which only memory limits.
 
 ## What's proved
 These hold after any sequence of edits, splits, merges, crashes and restarts, however messages are
