@@ -2,7 +2,7 @@
 import printf
 import ./edits { PlannedEdit }
 import ./events { Event }
-import ./feed { Edit }
+import ./feed { Edit, Feed }
 import ./picture
 import ./script { Action, Script, reader_name }
 import ./simulation { Settings, Simulation }
@@ -101,12 +101,20 @@ fn Narrator.tell_ending(edit self) {
   @text.add("{edit_count(source.edit_count)}: {saved.applied.size.with_commas()} applied, ")
   @text.add("{lost.with_commas()} lost in gaps, {unread.with_commas()} unread\n")
 
-  // A reader only knows a gap's positions, but the simulator can say which pages it hurt.
   for gap in saved.gaps {
-    pages = Set.of(source.logs[gap.log].edits[gap.from..gap.to].map(missed => missed.page))
-    line = "gap in {@describe_gap(gap)}, to {pages.keys().join(" | ")}"
+    line = "gap in {@describe_gap(gap)}, to {pages_hurt(source, gap).keys().join(" | ")}"
     @text.add("{printf.replace_control_chars(line)}\n")
   }
+}
+
+// A reader only knows a gap's positions, but the simulator can say which pages it hurt.
+fn pages_hurt(source: Feed, gap: Gap) -> Set<Text> {
+  // Every page that lost an edit is named, and no page that lost nothing.
+  claim every page: Text {
+    result.has(page) == any at in gap.from..gap.to { source.logs[gap.log].edits[at].page == page }
+  }
+
+  Set.of(source.logs[gap.log].edits[gap.from..gap.to].map(missed => missed.page))
 }
 
 fn edit_count(count: Int) -> Text { count.with_noun("edit", "edits") }

@@ -62,6 +62,20 @@ test "a parent that has expired and left the listings is found, and reported as 
   expect report.text.contains("r1 reports a GAP in all: 3 edits expired unread, from position 0\n")
 }
 
+test "a gap in the middle of a log names only the pages that lost an edit in it" {
+  report = play_texts(
+    "1s Ant\n6s Bee\n6s Cat\n6s Bee\n19s Dog\n31s Eel\n49s Fox",
+    "0s crash r2\n5s crash r1\n20s restart r1\n30s crash r1\n50s restart r1",
+    retention: 10s,
+  )
+  expect report.text.ends_with("""
+    7 edits: 3 applied, 4 lost in gaps, 0 unread
+    gap in all: 3 edits expired unread, from position 1, to Bee | Cat
+    gap in all: 1 edit expired unread, from position 5, to Eel
+
+    """)
+}
+
 test "a run that's stuck says so, and counts what's unread" {
   report = play_texts("1s Ant", "0s hide all")
   expect not report.is_complete and report.text.contains("the readers are STUCK:")
