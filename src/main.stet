@@ -40,6 +40,8 @@ fn read_input<T: Owned>(file: cli.File, parse: fn(Str) -> T fails BadLine) -> T 
 }
 
 fn read_plan(options: Options) -> Plan {
+  claim if succeeds { has_every_option(result, options) }
+
   reader_count = Size.of(options.readers) else fail BadInput { message: "--readers is too large" }
   Options { delay, loss, repeats, lag, retention, seed, .. } = options
   faults = Faults { delay, loss, repeats, lag, omissions: options.omit }
@@ -50,6 +52,21 @@ fn read_plan(options: Options) -> Plan {
     patience: options.patience,
     lists_edits: options.applied,
   }
+}
+
+spec fn has_every_option(plan: Plan, options: Options) -> Bool {
+  faults = plan.settings.faults
+  plan.settings.reader_count == options.readers
+    and plan.settings.batch_size == options.batch
+    and plan.settings.retention == options.retention
+    and faults.delay == options.delay
+    and faults.loss == options.loss
+    and faults.repeats == options.repeats
+    and faults.lag == options.lag
+    and faults.omissions == options.omit
+    and plan.settings.seed == options.seed
+    and plan.patience == options.patience
+    and plan.lists_edits == options.applied
 }
 
 fn main() -> u8 {

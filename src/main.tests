@@ -1,4 +1,5 @@
 // These tests run the real main on a simulated machine.
+import time
 import server/scenarios { CommandResult, run_command, start_command }
 
 fn with_tool(scene: fn()) {
@@ -6,6 +7,8 @@ fn with_tool(scene: fn()) {
     ("edits", "# A comment.\n1s Moth | first\n3s Ant\n5s Moth | second\n"),
     ("script", "2s split all at M into a m\n3s crash r1\n4s merge a m into whole\n4s show\n"),
     ("empty", ""),
+    ("burst", "0s Ant\n".repeat(25)),
+    ("split", "2s split all at M into left right\n"),
   ]
   scenarios.run(main, autostart: false, files: files.map(x => (x.0, x.1.bytes)), scene)
 }
@@ -36,6 +39,57 @@ test "a seed repeats a run, and edits are printed only on request" with scenario
     expect run_command("edits script --seed 8") != first
     expect not first.stdout.contains("second")
     expect run_command("edits script --applied").stdout.contains("from whole: #3 Moth | second\n")
+  })
+}
+
+// When the first line of the timeline that has these words happened.
+fn time_of(words: Str, arguments: Str) -> Duration {
+  line = run_command(arguments).stdout.lines().first_where(each_line => each_line.contains(words))
+    else panic("no line says {words}")
+  time.parse_duration(line.words().first() else "") else panic("a line begins with its time")
+}
+
+test "--lag keeps a new log out of the listings, but for no longer than it says" with scenarios {
+  with_tool(() => {
+    perfect = "edits split --delay 0s --loss 0 --omit 0 --seed {each(1..=3)}"
+    expect 2s < time_of("begins left", "{perfect} --lag 0s") < 4s
+    expect 10s < time_of("begins left", "{perfect} --lag 1h") < 1h + 4s
+  })
+}
+
+test "--patience is waited out, after the lag and a lease" with scenarios {
+  with_tool(() => {
+    expect time_of("STUCK", "empty empty --omit 100") == 2m + 2s + 5s
+    expect time_of("STUCK", "empty empty --omit 100 --patience 20s --lag 3s --delay 1s") == 33s
+  })
+}
+
+test "--batch is the most edits that are applied at one time" with scenarios {
+  with_tool(() => {
+    (option, sizes) = each(("", [10, 10, 5]), ("--batch 12", [12, 12, 1]))
+    printed = run_command("burst empty --applied {option}").stdout
+    applied = printed.lines().filter(line => line.contains("applies"))
+    expect applied.chunks_by(line => line[..8]).map(batch => Int(batch.size)) == sizes
+  })
+}
+
+test "the defaults are as --help says, and each option changes the run" with scenarios {
+  with_tool(() => {
+    usual = run_command("edits script")
+    expect usual == run_command(
+      "edits script --readers 3 --delay 100ms --loss 5 --repeats 5 --lag 2s --omit 25 --seed 1"
+    )
+    for option in [
+      "--readers 4",
+      "--delay 200ms",
+      "--loss 30",
+      "--repeats 30",
+      "--lag 20s",
+      "--omit 90",
+    ] {
+      changed = run_command("edits script {option}")
+      expect changed.exit_code == 0 and changed.stdout != usual.stdout
+    }
   })
 }
 

@@ -31,5 +31,10 @@ expect_text out 'gap in all: 1 edit expired unread, from position 0, to Moth'
 expect_exit 2 "$PROGRAM" edits missing
 expect_text err 'no such file or folder'
 
+if [ -w /dev/full ]; then
+  expect_exit 3 sh -c '"$PROGRAM" edits script > /dev/full'
+  expect_text err 'the output is incomplete'
+fi
+
 expect_exit 0 "$PROGRAM" --help
 expect_text out usage
