@@ -3,6 +3,7 @@
 import ./cluster { Cluster }
 import ./feed { LogId }
 import ./network { Network }
+import ./promises
 import ./sharing
 import ./store { ReaderId }
 
@@ -22,6 +23,22 @@ pub type Blocker =
   | no_readers     // Every reader has crashed or is disconnected.
 
 pub fn of_log(nodes: Cluster, links: Network, log: LogId) -> Status {
+  claim (result is :waiting(_)) == not nodes.store.leases.has(log)
+  claim (result is :finished) == nodes.store.is_finished(log)
+  claim if result is :waiting(found) { are_the_blockers(nodes, links, log, found) }
+
+  // A log isn't called ready unless it may be started, and a reader is in a position to start it.
+  claim if result is :waiting(found) and found.is_empty() {
+    promises.may_start(nodes.feed, nodes.store, log) and is_seen(nodes, links, log)
+  }
+
+  // A holder is the log's owner, and is said to be out of action exactly if it is.
+  claim if result is :held(holding) {
+    nodes.store.leases[log].owner == holding.reader
+      and (holding.outage is none) == is_working(nodes, links, holding.reader)
+      and (holding.outage == :crashed) == (nodes.readers[holding.reader] is none)
+  }
+
   lease = nodes.store.leases.get(log) else return :waiting(blockers(nodes, links, log))
   if lease.is_finished { return :finished }
   if lease.owner is some(owner) { return :held(holder(nodes, links, owner)) }
@@ -31,21 +48,51 @@ pub fn of_log(nodes: Cluster, links: Network, log: LogId) -> Status {
   :unclaimed(due_to.map(reader => holder(nodes, links, reader)))
 }
 
+spec fn is_working(nodes: Cluster, links: Network, id: ReaderId) -> Bool {
+  id < nodes.readers.size and nodes.readers[id] is not none and not links.disconnected.has(id)
+}
+
+spec fn is_seen(nodes: Cluster, links: Network, log: LogId) -> Bool {
+  any id, slot in nodes.readers {
+    is_working(nodes, links, id) and slot is some(running) and running.known.parents.has(log)
+  }
+}
+
+// Each blocker is there if it applies, and only then.
+spec fn are_the_blockers(nodes: Cluster, links: Network, log: LogId, found: [Blocker]) -> Bool {
+  is_anyone_working = any id in 0..nodes.readers.size { is_working(nodes, links, id) }
+  needs_listing = is_anyone_working and not is_seen(nodes, links, log)
+  log < nodes.feed.logs.size
+    and (every other: LogId {
+      found.has(:parent(other))
+        == (nodes.feed.logs[log].parents.has(other) and not nodes.store.is_finished(other))
+    })
+    and found.has(:no_readers) == not is_anyone_working
+    and found.has(:hidden) == (needs_listing and links.hidden.has(log))
+    and found.has(:unlisted) == (needs_listing and not links.hidden.has(log))
+}
+
 fn holder(nodes: Cluster, links: Network, reader: ReaderId) -> Holder {
   if nodes.readers[reader] is none { return Holder { reader, outage: :crashed } }
   Holder { reader, outage: if links.disconnected.has(reader) { :disconnected } else { none } }
 }
 
 fn blockers(nodes: Cluster, links: Network, log: LogId) -> List<Blocker> {
+  claim are_the_blockers(nodes, links, log, result)
+
   var found = List<Blocker>()
   for parent in nodes.feed.logs[log].parents {
+    invariant every blocker in found { blocker is :parent(_) }
+
     if not nodes.store.is_finished(parent) { found.push(:parent(parent)) }
   }
 
   var is_anyone_working = false
-  for slot in nodes.readers {
+  for id, slot in nodes.readers {
+    invariant is_anyone_working == any other in 0..id { is_working(nodes, links, other) }
+
     running = slot else continue
-    if links.disconnected.has(running.id) { continue }
+    if links.disconnected.has(id) { continue }
     if running.known.parents.has(log) { return found }
     is_anyone_working = true
   }

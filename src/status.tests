@@ -1,4 +1,7 @@
+import ./cluster { Body }
+import ./edits
 import ./network { Faults }
+import ./scenes
 import ./script
 import ./simulation { Settings, Simulation }
 
@@ -38,4 +41,65 @@ test "a log that's ready can still be held up by its reader" {
     == [:unclaimed(Holder { reader: 0, outage: :crashed })]
   expect statuses_after("3s disconnect r1") == [held_by(0, :disconnected)]
   expect statuses_after("0s crash r1\n0s disconnect r2\n9s show") == [:waiting([:no_readers])]
+}
+
+test "what only a disconnected or crashed reader has seen doesn't make a log ready" {
+  // r1 has had its first listing, and r2 hasn't.
+  expect statuses_after("300ms {each("disconnect", "crash")} r1") == [:waiting([:unlisted])]
+  expect statuses_after("300ms hide all\n300ms disconnect r1\n9s show") == [:waiting([:hidden])]
+  expect statuses_after("300ms disconnect r1\n300ms crash r2") == [:waiting([:no_readers])]
+  expect statuses_after("300ms hide all\n300ms disconnect r1\n9s reconnect r1") == [:waiting([])]
+}
+
+fn is_about_starting(body: Body) -> Bool {
+  body is :request(:check_in | :list(_) | :start(_)) | :reply(:roster(_) | :listing(_))
+}
+
+// Lets the readers that can be reached list and start logs, but read none, for as many rounds as it
+// could take to ask for every ancestor by name.
+fn after_listings(take nodes: Cluster, links: Network, left_out: Set<LogId>) -> Cluster {
+  for id in nodes.in_flight.keys() { nodes.discard(id) }
+  for _ in 0..=nodes.feed.logs.size - nodes.store.leases.size {
+    nodes.advance(nodes.feed.now + 1us)
+    for id in 0..nodes.readers.size {
+      if not links.disconnected.has(id) { nodes.tick(id) }
+    }
+
+    while not nodes.in_flight.is_empty() {
+      id = nodes.in_flight.key_at(0)
+      if is_about_starting(nodes.in_flight[id].body) { nodes.deliver(id, left_out) }
+      nodes.discard(id)
+    }
+  }
+
+  nodes
+}
+
+// This doesn't work out the blockers again. It takes some away, and sees which logs then start.
+fn expect_blockers_are_real(nodes: Cluster, links: Network) {
+  every_log = Set.of(List.filled_by(nodes.feed.logs.size, log => LogId(log)))
+  with_no_listings = after_listings(nodes, links, left_out: every_log)
+  with_full_listings = after_listings(nodes, links, left_out: Set())
+  for log in every_log {
+    :waiting(found) = of_log(nodes, links, log) else {
+      expect nodes.store.leases.has(log)
+      continue
+    }
+
+    expect not nodes.store.leases.has(log)
+    expect with_no_listings.store.leases.has(log) == found.is_empty()
+    expect with_full_listings.store.leases.has(log)
+      == found.all(blocker => blocker is :unlisted | :hidden)
+    expect not found.has(if links.hidden.has(log) { :unlisted } else { :hidden })
+  }
+}
+
+test "a log starts exactly when the blockers that it's shown with are taken away" (seed: u32) {
+  scene = scenes.random_scene(seed)
+  var run = Simulation(scene.settings, edits.parse(scene.edit_lines))
+  for step in script.parse(scene.script_lines, scene.settings.reader_count).steps {
+    run.run_to(step.at)
+    run.perform(step.action)
+    expect_blockers_are_real(run.cluster, run.network)
+  }
 }
