@@ -101,6 +101,15 @@ fn Reader.follow_roster(edit self, roster: Roster) -> List<Request> {
 fn Reader.claims(self, roster: Roster) -> List<Request> {
   claim every request in result { request is :claim_lease(_, _) }
 
+  // It claims only from its own share, so readers that see the same roster never compete.
+  claim every request in result {
+    if request is :claim_lease(log, _) {
+      any share in sharing.shares(roster, @lease_time) {
+        share.reader == @id and share.logs.has(log)
+      }
+    }
+  }
+
   shares = sharing.shares(roster, @lease_time)
   ours = shares.first_where(share => share.reader == @id) else return []
   unheld = ours.logs.filter(log => roster.leases[log].owner != @id)

@@ -7,6 +7,10 @@ pub data Share { reader: ReaderId, logs: List<LogId> = [] }
 
 // The readers that the store has heard from lately, in order. The others are presumed dead.
 fn live_readers(roster: Roster, lease_time: Duration) -> List<ReaderId> {
+  claim every reader: ReaderId {
+    result.count_of(reader) == if is_live(roster, lease_time, reader) { 1 } else { 0 }
+  }
+
   readers = roster.last_heard.keys().sorted()
   readers.filter(reader => roster.taken_at - roster.last_heard[reader] < lease_time)
 }
@@ -26,11 +30,27 @@ pub fn shares(roster: Roster, lease_time: Duration) -> List<Share> {
     every other in result { one.logs.size <= other.logs.size + 1 }
   }
 
+  // Each live reader has one share, and nobody else has any.
+  claim every reader: ReaderId {
+    readers_of(result).count_of(reader) == if is_live(roster, lease_time, reader) { 1 } else { 0 }
+  }
+
+  // If anyone is alive, each unfinished log is in just one share, once. No other log is in any.
+  claim every log: LogId {
+    result.is_empty() or times_shared(result, log) == if is_unfinished(roster, log) { 1 } else { 0 }
+  }
+
   var result = live_readers(roster, lease_time).map(reader => Share { reader })
   if result.is_empty() { return result }
 
   var unowned = List<LogId>()
   for log, lease in roster.leases {
+    invariant readers_of(result) == live_readers(roster, lease_time)
+    invariant every other: LogId {
+      times_shared(result, other) + unowned.count_of(other)
+        == if is_unfinished(roster, other) and not _rest.has(other) { 1 } else { 0 }
+    }
+
     if lease.is_finished { continue }
     if edit result.first_where(share => share.reader == lease.owner) is some(share) {
       share.logs.push(log)
@@ -39,12 +59,39 @@ pub fn shares(roster: Roster, lease_time: Duration) -> List<Share> {
     }
   }
 
-  for log in unowned { result[smallest(result)].logs.push(log) }
+  for at, log in unowned {
+    invariant readers_of(result) == live_readers(roster, lease_time)
+    invariant every other: LogId {
+      times_shared(result, other) + unowned[at..].count_of(other)
+        == if is_unfinished(roster, other) { 1 } else { 0 }
+    }
+
+    result[smallest(result)].logs.push(log)
+  }
+
   even_out(edit result)
   result
 }
 
+spec fn is_live(roster: Roster, lease_time: Duration, reader: ReaderId) -> Bool {
+  roster.last_heard.get(reader) is some(heard_at) and roster.taken_at - heard_at < lease_time
+}
+
+spec fn is_unfinished(roster: Roster, log: LogId) -> Bool {
+  roster.leases.get(log) is some(lease) and not lease.is_finished
+}
+
+spec fn readers_of(all: [Share]) -> [ReaderId] { all.map(share => share.reader) }
+spec fn times_shared(all: [Share], log: LogId) -> Int { all.sum(share => share.logs.count_of(log)) }
+
 fn even_out(edit all: [Share]) {
+  claim every one in all {
+    every other in all { one.logs.size <= other.logs.size + 1 }
+  }
+
+  claim readers_of(all) == readers_of(old all)
+  claim every log: LogId { times_shared(all, log) == times_shared(old all, log) }
+
   loop {
     (from, to) = (largest(all), smallest(all))
     if all[from].logs.size - all[to].logs.size < 2 { return }
