@@ -36,6 +36,8 @@ pub type Cluster {
   claim promises.logs_finish_at_their_end(@feed, @store)
   claim promises.nothing_is_skipped_silently(@feed, @store)
   claim promises.gaps_have_expired(@feed, @store)
+  claim promises.gaps_were_not_applied(@feed, @store)
+  claim promises.gaps_are_apart(@store)
   claim promises.only_real_edits_are_applied(@feed, @store)
   claim every method { promises.progress_is_kept(old @store, @store) }
 

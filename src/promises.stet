@@ -55,6 +55,26 @@ pub spec fn gaps_have_expired(source: Feed, saved: Store) -> Bool {
   }
 }
 
+// A gap is never empty, lies behind its log's position, and holds no edit that was applied.
+pub spec fn gaps_were_not_applied(source: Feed, saved: Store) -> Bool {
+  every gap in saved.gaps {
+    gap.log < source.logs.size
+      and gap.from < gap.to <= saved.position(gap.log) <= source.logs[gap.log].edits.size
+      and every at in gap.from..gap.to { not saved.applied.has(source.logs[gap.log].edits[at]) }
+  }
+}
+
+// So no edit is reported lost twice.
+pub spec fn gaps_are_apart(saved: Store) -> Bool {
+  every later in 0..saved.gaps.size {
+    every earlier in 0..later {
+      if saved.gaps[earlier].log == saved.gaps[later].log {
+        saved.gaps[earlier].to <= saved.gaps[later].from
+      }
+    }
+  }
+}
+
 pub spec fn only_real_edits_are_applied(source: Feed, saved: Store) -> Bool {
   every done in saved.applied {
     any log in 0..source.logs.size {
