@@ -44,6 +44,8 @@ pub type Cluster {
   // The rest are what it takes to prove those.
   claim soundness.ancestors_are_finished(@feed, @store)
   claim soundness.applied_edits_come_first(@feed, @store)
+  claim @store.applied.size + promises.lost_count(@store)
+    == soundness.passed_count(@store, @feed.logs.size)
   claim every _, message in @in_flight { is_true_body(@feed, @store, message.body) }
   claim every slot in @readers {
     if slot is some(running) { soundness.is_true_knowledge(@feed, @store, running.known) }
@@ -97,6 +99,7 @@ pub fn Cluster.discard(edit self, id: MessageId) { _ = @in_flight.swap_remove(id
 fn Cluster.serve(edit self, from: ReaderId, request: Request, left_out: Set<LogId>) {
   proved require soundness.is_true_request(@feed, @store, request)
 
+  spec before = @store
   match request {
     :list(wanted) => @send(from, :reply(:listing(@feed.list(wanted, left_out))))
     :read_log(log, position) => {
@@ -104,15 +107,21 @@ fn Cluster.serve(edit self, from: ReaderId, request: Request, left_out: Set<LogI
     }
     :check_in => {
       @store.check_in(from, @feed.now)
+      proof soundness.passed_count_moves(before, @store, 0, @feed.logs.size)
       @send(from, :reply(:roster(@store.roster(@feed.now))))
     }
-    :start(log) => @store.start(log)
+    :start(log) => {
+      @store.start(log)
+      proof soundness.passed_count_moves(before, @store, log, @feed.logs.size)
+    }
     :claim_lease(log, term) => {
       @store.claim_lease(from, log, term)
+      proof soundness.passed_count_moves(before, @store, log, @feed.logs.size)
       @send_lease(from, log)
     }
     :save(batch) => {
       @store.save(from, batch)
+      proof soundness.passed_count_moves(before, @store, batch.log, @feed.logs.size)
       @send_lease(from, batch.log)
     }
   }
@@ -143,4 +152,16 @@ pub fn Cluster.is_caught_up(self) -> Bool {
   }
 
   true
+}
+
+pub data Tally { applied: Int, lost: Int, unread: Int }
+
+pub fn Cluster.tally(self) -> Tally {
+  claim result.applied == @store.applied.size and result.lost == promises.lost_count(@store)
+  claim result.unread == promises.unread_count(@feed, @store)
+  claim result.applied + result.lost + result.unread == @feed.edit_count
+
+  (applied, lost) = (@store.applied.size, @store.gaps.sum(gap => gap.to - gap.from))
+  proof soundness.the_rest_are_unread(@feed, @store, @feed.logs.size)
+  Tally { applied, lost, unread: @feed.edit_count - applied - lost }
 }

@@ -45,6 +45,7 @@ pub type Feed {
   open_logs: List<LogId>,  // Lets `publish` skip the closed logs.
 }
   claim every log in @open_logs { log < @logs.size and not @logs[log].is_closed() }
+  claim @edit_count == @logs.sum(log => log.edits.size)
   claim edits_are_in_place(@logs, @edit_count)
   claim pages_move_forward(@logs)
   claim titles_are_handed_down(@logs)

@@ -83,6 +83,13 @@ pub spec fn only_real_edits_are_applied(source: Feed, saved: Store) -> Bool {
   }
 }
 
+pub spec fn lost_count(saved: Store) -> Int { saved.gaps.sum(gap => gap.to - gap.from) }
+
+// The edits that no reader has passed yet.
+pub spec fn unread_count(source: Feed, saved: Store) -> Int {
+  range_list(0, source.logs.size).sum(log => source.logs[log].edits.size - saved.position(log))
+}
+
 pub spec fn progress_is_kept(before: Store, after: Store) -> Bool {
   every log: LogId {
     after.position(log) >= before.position(log)

@@ -1,5 +1,6 @@
 // Plays a script, and writes down what happened: a timeline, the pictures and a summary.
 import printf
+import ./cluster { Tally }
 import ./edits { PlannedEdit }
 import ./events { Event }
 import ./feed { Edit, Feed }
@@ -96,9 +97,8 @@ fn Narrator.tell_ending(edit self) {
   @show(if is_caught_up { "the readers have caught up:" } else { "the readers are STUCK:" })
 
   (source, saved) = (@run.cluster.feed, @run.cluster.store)
-  lost = saved.gaps.sum(gap => gap.to - gap.from)
-  unread = source.edit_count - saved.applied.size - lost
-  @text.add("{edit_count(source.edit_count)}: {saved.applied.size.with_commas()} applied, ")
+  Tally { applied, lost, unread } = @run.cluster.tally()
+  @text.add("{edit_count(source.edit_count)}: {applied.with_commas()} applied, ")
   @text.add("{lost.with_commas()} lost in gaps, {unread.with_commas()} unread\n")
 
   for gap in saved.gaps {

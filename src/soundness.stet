@@ -60,3 +60,21 @@ pub spec fn applied_edits_come_first(source: Feed, saved: Store) -> Bool {
     }
   }
 }
+
+// The edits that the readers have passed, in the first `log_count` logs.
+pub spec fn passed_count(saved: Store, log_count: Size) -> Int {
+  if log_count == 0 { return 0 }
+  passed_count(saved, log_count - 1) + saved.position(log_count - 1)
+}
+
+pub proof fn passed_count_moves(before: Store, after: Store, moved: LogId, log_count: Size) {
+  require every log: LogId { log == moved or after.position(log) == before.position(log) }
+  claim passed_count(after, log_count) - passed_count(before, log_count)
+    == if moved < log_count { after.position(moved) - before.position(moved) } else { 0 }
+}
+
+pub proof fn the_rest_are_unread(source: Feed, saved: Store, log_count: Size) {
+  require log_count <= source.logs.size
+  claim source.logs[..log_count].sum(log => log.edits.size) - passed_count(saved, log_count)
+    == range_list(0, log_count).sum(log => source.logs[log].edits.size - saved.position(log))
+}
