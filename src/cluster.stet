@@ -146,6 +146,12 @@ fn Cluster.send(edit self, reader: ReaderId, take body: Body) {
 
 // Whether every log has been read to its end, and every closed one is finished.
 pub fn Cluster.is_caught_up(self) -> Bool {
+  claim result == every id, log in @feed.logs {
+    @store.leases.has(id)
+      and @store.position(id) == log.edits.size
+      and @store.is_finished(id) == log.is_closed()
+  }
+
   for id, log in @feed.logs {
     lease = @store.leases.get(id) else return false
     if lease.position < log.edits.size or lease.is_finished != log.is_closed() { return false }

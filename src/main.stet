@@ -5,6 +5,7 @@ import ./cluster { Count }
 import ./edits
 import ./lines { BadLine }
 import ./network { Faults, Percent }
+import ./promises
 import ./report { Plan }
 import ./script
 import ./simulation { Settings }
@@ -70,6 +71,15 @@ spec fn has_every_option(plan: Plan, options: Options) -> Bool {
 }
 
 fn main() -> u8 {
+  // Apart from --help, it exits with 0 only if every edit that it read has been applied.
+  claim if result == 0 and not cli.report called {
+    any read_plan(_) returned given {
+      any report.play(_) returned played {
+        promises.all_are_applied(given.edits, played.run.cluster.store)
+      }
+    }
+  }
+
   options = cli.read<Options>("follow") catch e { return cli.report(e) }
   plan = read_plan(options) catch e {
     return io.report(2, "follow: {system.unquoted_line(e.message)}")

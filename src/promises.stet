@@ -1,4 +1,5 @@
 // The spec's rules, as statements about the feed and the store. A Cluster is proved to keep them.
+import ./edits { PlannedEdit }
 import ./feed { Edit, Feed, LogId }
 import ./store { Store }
 
@@ -94,5 +95,18 @@ pub spec fn progress_is_kept(before: Store, after: Store) -> Bool {
   every log: LogId {
     after.position(log) >= before.position(log)
       and (after.is_finished(log) or not before.is_finished(log))
+  }
+}
+
+pub spec fn is_made_from(made: Edit, planned: [PlannedEdit], number: Int) -> Bool {
+  0 <= number < planned.size
+    and made.number == number
+    and made.page == planned[number].page
+    and made.summary == planned[number].summary
+}
+
+pub spec fn all_are_applied(planned: [PlannedEdit], saved: Store) -> Bool {
+  every number in 0..planned.size {
+    any done in saved.applied { is_made_from(done, planned, number) }
   }
 }

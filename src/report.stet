@@ -5,6 +5,7 @@ import ./edits { PlannedEdit }
 import ./events { Event }
 import ./feed { Edit, Feed }
 import ./picture
+import ./promises
 import ./script { Action, Script, reader_name }
 import ./simulation { Settings, Simulation }
 import ./store { Gap }
@@ -18,11 +19,18 @@ pub data Plan {
 }
 
 // A run is complete if the readers caught up, and lost nothing.
-pub data Report { text: Text, is_complete: Bool }
+pub data Report { text: Text, is_complete: Bool, run: Simulation }
 
 type Narrator { run: Simulation, names: List<Text>, lists_edits: Bool, text: Text = "" }
 
 pub fn play(take plan: Plan) -> Report {
+  claim if result.is_complete {
+    promises.all_are_applied(old plan.edits, result.run.cluster.store)
+  }
+
+  claim result.is_complete
+    == (result.run.is_caught_up() and result.run.cluster.store.gaps.is_empty())
+
   var narrator = Narrator {
     run: Simulation(plan.settings, take plan.edits),
     names: take plan.script.log_names,
@@ -39,8 +47,8 @@ pub fn play(take plan: Plan) -> Report {
   narrator.run.run_to_end(plan.patience)
   narrator.tell_events()
   narrator.tell_ending()
-  is_complete = narrator.run.cluster.is_caught_up() and narrator.run.cluster.store.gaps.is_empty()
-  Report { text: take narrator.text, is_complete }
+  is_complete = narrator.run.is_caught_up() and narrator.run.cluster.store.gaps.is_empty()
+  Report { text: take narrator.text, is_complete, run: take narrator.run }
 }
 
 fn Narrator.tell_action(edit self, action: Action) {
@@ -93,7 +101,7 @@ fn Narrator.describe_gap(self, gap: Gap) -> Text {
 }
 
 fn Narrator.tell_ending(edit self) {
-  is_caught_up = @run.cluster.is_caught_up()
+  is_caught_up = @run.is_caught_up()
   @show(if is_caught_up { "the readers have caught up:" } else { "the readers are STUCK:" })
 
   (source, saved) = (@run.cluster.feed, @run.cluster.store)

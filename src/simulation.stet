@@ -4,6 +4,7 @@ import ./edits { PlannedEdit }
 import ./events { Bookmark, Event }
 import ./feed { LogId }
 import ./network { Faults, Network }
+import ./promises
 import ./script { Action }
 import ./store { ReaderId }
 
@@ -20,7 +21,7 @@ pub data Settings {
 // A lease has to outlast several round trips, or live readers would keep taking each other's logs.
 fn lease_time(faults: Faults) -> Duration { max(5s, faults.delay * 10) }
 
-type Task = publish(index: Size) | tick(ReaderId) | deliver(MessageId) | discard(MessageId)
+type Task = publish_next | tick(ReaderId) | deliver(MessageId) | discard(MessageId)
 
 // Tasks that are due at the same time are done in the order that they were scheduled.
 data Scheduled { at: Duration, order: Size, task: Task }
@@ -32,17 +33,27 @@ fn is_earlier(a: Scheduled, b: Scheduled) -> Bool {
 pub type Simulation {
   pub readonly cluster: Cluster,
   pub readonly network: Network,
-  planned: List<PlannedEdit>,
+  pub readonly planned: List<PlannedEdit>,
   agenda: Heap<Scheduled> = Heap(),
   scheduled_count: Size = 0,
   events: List<Event> = [],
 }
+  // The feed holds the planned edits, as far as it has got.
+  claim @cluster.feed.edit_count <= @planned.size
+  claim every number in 0..@cluster.feed.edit_count {
+    any log in 0..@cluster.feed.logs.size {
+      any made in @cluster.feed.logs[log].edits { promises.is_made_from(made, @planned, number) }
+    }
+  }
+  claim every method { @planned == old @planned }
 
 pub fn Simulation.new(settings: Settings, take planned: List<PlannedEdit>) -> Simulation {
+  claim result.planned == old planned
+
   Settings { reader_count, batch_size, retention, faults, seed } = settings
   config = Config { reader_count, batch_size, retention, lease_time: lease_time(faults) }
   var run = Simulation { cluster: Cluster(config), network: Network(faults, seed), planned }
-  run.schedule_edit(0)
+  run.schedule_next_edit()
   for id in 0..reader_count {
     run.schedule(tick_interval * (id + 1) / reader_count, :tick(id))
   }
@@ -73,10 +84,19 @@ pub fn Simulation.run_to_end(edit self, patience: Duration) {
   if @planned.last()?.at is some(last) and last > @now() { @run_to(last) }
   longest_lull = patience + @network.faults.lag + @cluster.config.lease_time
   var progress = @progress(), progressed_at = @now()
-  while not @cluster.is_caught_up() and @now() - progressed_at < longest_lull {
+  while not @is_caught_up() and @now() - progressed_at < longest_lull {
     @run_to(@now() + tick_interval)
     if replace(edit progress, @progress()) != progress { progressed_at = @now() }
   }
+}
+
+// Whether the last edit has been made, and the readers have passed it and all the others.
+pub fn Simulation.is_caught_up(self) -> Bool {
+  claim if result and @cluster.store.gaps.is_empty() {
+    promises.all_are_applied(@planned, @cluster.store)
+  }
+
+  @cluster.feed.edit_count == @planned.size and @cluster.is_caught_up()
 }
 
 // Rises whenever a log is discovered, started, read further or finished.
@@ -108,9 +128,10 @@ pub fn Simulation.perform(edit self, action: Action) {
 fn Simulation.do_task(edit self, task: Task) {
   first_new = @cluster.sent_count
   match task {
-    :publish(index) => {
-      @cluster.publish(@planned[index].page, @planned[index].summary)
-      @schedule_edit(index + 1)
+    :publish_next => {
+      next = @planned[@cluster.feed.edit_count]
+      @cluster.publish(next.page, next.summary)
+      @schedule_next_edit()
     }
     :tick(id) => {
       @cluster.tick(id)
@@ -157,8 +178,8 @@ fn lease_at_stake(body: Body) -> LogId? {
   }
 }
 
-fn Simulation.schedule_edit(edit self, index: Size) {
-  if index < @planned.size { @schedule(@planned[index].at, :publish(index)) }
+fn Simulation.schedule_next_edit(edit self) {
+  if @planned.get(@cluster.feed.edit_count)?.at is some(at) { @schedule(at, :publish_next) }
 }
 
 fn Simulation.schedule(edit self, at: Duration, task: Task) {
