@@ -1,4 +1,6 @@
+import time
 import ./network { Faults }
+import ./scenes { Scene, SceneEdit }
 
 fn play_texts(edit_lines: Str, script_lines: Str, retention: Duration = 1h) -> Report {
   play(Plan {
@@ -85,4 +87,155 @@ test "a run that's stuck says so, and counts what's unread" {
 test "a title can't send escape codes to the terminal" {
   report = play_texts("1s \u{1b}[2J", "0s split all at \u{1b} into \u{1b} b", each(0s, 1h))
   expect not report.text.contains("\u{1b}")
+}
+
+// What someone who reads only the timeline knows of a log.
+data Followed { owner: Text = "", position: Int = 0, lost: Int = 0, is_finished: Bool = false }
+
+// Follows a printed timeline, and expects each line to be one that the spec allows at that point.
+type Onlooker {
+  scene: Scene,
+  logs: List<Followed>,
+  now: Duration = 0s,
+  latest_by_page: Map<Text, Int> = Map(),
+  gap_lines: Text = "",
+}
+
+fn Onlooker.read_line(edit self, line: Str) {
+  words = line.words().list()
+  at = time.parse_duration(words.first() else "") else return
+  expect at >= @now
+  @now = at
+
+  match words[1..] {
+    [reader, "begins", name] => {
+      log = @log_named(name)
+      expect @scene.logs[log].parents.all(parent => @logs[parent].is_finished)
+      expect @logs[log] == Followed {}
+      @logs[log].owner = reader
+    }
+    [reader, "takes", "over", name, "from", previous, "at", "position", position] => {
+      log = @held_log(name, previous)
+      expect position == "{@logs[log].position}"
+      @logs[log].owner = reader
+    }
+    [reader, "applies", "from", name, number, page] => {
+      log = @held_log(name, reader)
+      made = @scene.logs[log].edits[@logs[log].position]
+      expect number == "#{made.number}" and page == made.page and made.at <= at
+      expect made.number > (@latest_by_page.put(made.page, made.number) else 0)
+      @logs[log].position += 1
+    }
+    [reader, "reports", "a", "GAP", "in", name, count, ..] => {
+      @pass_gap(line, @held_log(name, reader), count.to_int() else panic("a count"))
+    }
+    [reader, "finishes", name] => {
+      log = @held_log(name, reader)
+      expect @scene.logs[log].is_closed and @logs[log].position == @scene.logs[log].edits.size
+      @logs[log].is_finished = true
+    }
+    else => {}
+  }
+}
+
+fn Onlooker.log_named(self, name: Str) -> Int {
+  @scene.logs.find_where(log => log.name == name.trim_suffix(":")) else panic("no log is {name}")
+}
+
+fn Onlooker.held_log(self, name: Str, reader: Str) -> Int {
+  log = @log_named(name)
+  expect @logs[log].owner == reader and not @logs[log].is_finished
+  log
+}
+
+fn Onlooker.has_expired(self, made: SceneEdit) -> Bool {
+  made.at + @scene.settings.retention <= @now
+}
+
+fn Onlooker.pass_gap(edit self, line: Str, log: Int, count: Int) {
+  from = @logs[log].position
+  var pages = List<Text>()
+  for missed in @scene.logs[log].edits[from..from + count] {
+    expect @has_expired(missed)
+    _ = pages.push_unique(missed.page)
+  }
+
+  size = count.with_noun("edit", "edits")
+  gap = "in {@scene.logs[log].name}: {size} expired unread, from position {from}"
+  expect count > 0 and line.ends_with(gap)
+  @gap_lines.add("gap {gap}, to {pages.join(" | ")}\n")
+  @logs[log].position += count
+  @logs[log].lost += count
+}
+
+// The last picture's row for a log agrees with the timeline.
+fn Onlooker.expect_row(self, picture_text: Str, log: Int) {
+  (given, followed) = (@scene.logs[log], @logs[log])
+  row = picture_text.lines().first_where(line => {
+    line.words().first_where(word => word.size > 1) == given.name
+  }) else panic("every log has a row")
+
+  expect row.contains(" {followed.position - followed.lost}/{given.edits.size}  ")
+  expect row.contains("  finished") == followed.is_finished
+  expect row.contains(" {followed.owner}") or followed.is_finished
+
+  expired = given.edits[followed.position..].count(made => @has_expired(made))
+  var notes = List<Text>()
+  if followed.lost > 0 { notes.push("{followed.lost} lost in a gap") }
+  if expired > 0 { notes.push("{expired} expired unread") }
+  expect (row.cut_text("; ").1 else "") == notes.join("; ")
+
+  if not followed.is_finished {
+    for parent in given.parents {
+      expect row.contains(" {@scene.logs[parent].name} (") == not @logs[parent].is_finished
+    }
+  }
+}
+
+fn expect_true_story(scene: Scene) -> Report {
+  report = play(Plan {
+    settings: scene.settings,
+    edits: edits.parse(scene.edit_lines),
+    script: script.parse(scene.script_lines, scene.settings.reader_count),
+    patience: 1m,
+    lists_edits: true,
+  })
+
+  [timeline, picture_text, summary] =
+    report.text.split_text("\n\n").list() else panic("a scene has no `show`")
+  var onlooker = Onlooker { scene, logs: List.filled(scene.logs.size, Followed {}) }
+  for line in timeline.lines() { onlooker.read_line(line) }
+  for log in 0..scene.logs.size { onlooker.expect_row(picture_text, log) }
+
+  lost = onlooker.logs.sum(log => log.lost)
+  applied = timeline.count(" applies from ")
+  unread = scene.edit_count - onlooker.logs.sum(log => log.position)
+  expect summary
+    == "{scene.edit_count} edits: {applied} applied, {lost} lost in gaps, {unread} unread\n"
+      + onlooker.gap_lines
+
+  is_caught_up = timeline.ends_with("the readers have caught up:")
+  expect is_caught_up != timeline.ends_with("the readers are STUCK:")
+  expect report.is_complete == (is_caught_up and applied == scene.edit_count)
+  if is_caught_up {
+    expect unread == 0
+    expect onlooker.logs.map(log => log.is_finished) == scene.logs.map(log => log.is_closed)
+  }
+
+  report
+}
+
+test "the timeline keeps the rules, and the picture and the summary agree with it" (seed: u32) {
+  _ = expect_true_story(scenes.random_scene(seed))
+}
+
+test "one working reader is enough to catch up, once no log is hidden" (seed: u32) {
+  var scene = scenes.random_scene(seed)
+  reader = "r{1 + seed % scene.settings.reader_count}"
+  scene.script_lines.add("1m restart {reader}\n1m reconnect {reader}\n")
+  for log in scene.logs.map(log => log.name) { scene.script_lines.add("1m unhide {log}\n") }
+
+  report = expect_true_story(scene)
+  expect report.text.contains("the readers have caught up:")
+  expect report.is_complete or scene.settings.retention < 1h
 }
