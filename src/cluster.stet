@@ -83,6 +83,13 @@ pub fn Cluster.tick(edit self, id: ReaderId) {
 // The message stays in flight until it's discarded. If it asks for a listing, that will be missing
 // the logs in `left_out`.
 pub fn Cluster.deliver(edit self, id: MessageId, left_out: Set<LogId>) {
+  // A message moves a log on only if it's from the reader that owns the log when it arrives.
+  claim every log: LogId {
+    (old @store).leases.get(log)?.owner == (old @in_flight)[id].reader
+      or (@store.position(log) == (old @store).position(log)
+        and @store.is_finished(log) == (old @store).is_finished(log))
+  }
+
   message = @in_flight[id]
   match message.body {
     :request(request) => @serve(message.reader, request, left_out)

@@ -64,3 +64,31 @@ test "the rules hold under any faults, and once those stop, the readers catch up
   expect held.sum() == cluster.feed.logs.count(log => log.closed_at is none)
   expect held.all(one => held.all(other => one <= other + 1))
 }
+
+// Reader 0 holds the first log, and has applied its one edit.
+fn with_one_owner() -> Cluster {
+  var cluster = Cluster(Config { reader_count: 3, batch_size: 2, retention: 1h, lease_time: 3s })
+  cluster.publish("Ant", "")
+  for _ in 0..4 { cluster.take_calm_round() }
+  expect cluster.store.leases[0] == store.Lease { owner: 0, term: 1, position: 1 }
+  cluster
+}
+
+test "of two readers that claim a log at the same time, only the first gets it" {
+  var cluster = with_one_owner()
+  (first, second) = each((1, 2), (2, 1))
+  for rival in [first, second] { cluster.send(rival, :request(:claim_lease(0, 1))) }
+  for id in cluster.in_flight.keys() { cluster.deliver(id, left_out: Set()) }
+  expect cluster.store.leases[0] == store.Lease { owner: first, term: 2, position: 1 }
+}
+
+test "a restarted reader knows nothing, but resumes its log" {
+  var cluster = with_one_owner()
+  if each(true, false) { cluster.crash(0) }
+  cluster.restart(0)
+  expect cluster.readers[0] == Reader(0, lease_time: 3s)
+
+  cluster.publish("Bee", "")
+  cluster.take_calm_round()
+  expect cluster.store.leases[0] == store.Lease { owner: 0, term: 1, position: 2 }
+}

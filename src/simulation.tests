@@ -66,3 +66,51 @@ test "a run that can't go on is given up, and one that can isn't" {
   slow = Settings { ..calm, faults: each(Faults { lag: 10m }, Faults { delay: 20s }) }
   expect run(slow, "5s split all at M into a m").cluster.is_caught_up()
 }
+
+fn catches_up_without_patience(take simulation: Simulation) -> Bool {
+  began_at = simulation.now()
+  simulation.run_to_end(patience: 0s)
+  expect simulation.now() - began_at > 20s  // That's far longer than a lull may last.
+  simulation.is_caught_up()
+}
+
+test "a long backlog isn't called stuck while it's being read" {
+  backlog = List.filled(200, PlannedEdit { at: 0s, page: "Ant", summary: "" })
+  settings = Settings { ..calm, batch_size: 1, faults: Faults { delay: 200ms } }
+  expect catches_up_without_patience(Simulation(settings, backlog))
+}
+
+// With no retention, the ancestors have retired, and are discovered one generation at a time.
+test "a long ancestry isn't called stuck while it's being discovered or finished" {
+  var simulation = Simulation(Settings { ..calm, retention: each(0s, 1h) }, [])
+  for round in 0..20 {
+    simulation.perform(:split(3 * round, "M"))
+    simulation.perform(:merge(3 * round + 1, 3 * round + 2))
+  }
+
+  expect catches_up_without_patience(simulation)
+}
+
+test "a repeated request is answered twice, a lost one never, and no message is kept" {
+  (faults, replies) = each((Faults {}, 2), (Faults { repeats: 100 }, 4), (Faults { loss: 100 }, 0))
+  var simulation = Simulation(Settings { ..calm, faults }, [])
+  simulation.run_to(250ms)  // r1 checks in, and asks for a listing.
+  expect simulation.cluster.sent_count == 2 + replies and simulation.cluster.in_flight.is_empty()
+}
+
+test "a disconnection also loses the messages that were on their way" {
+  var simulation = Simulation(Settings { ..calm, faults: Faults { delay: 1s } }, steady_edits())
+  simulation.run_to(1s * each(1..10))
+  simulation.perform(:disconnect(0))
+  before = copy simulation.cluster
+  simulation.run_to(20s)
+  expect simulation.cluster.readers[0] == before.readers[0]
+  expect simulation.cluster.store.last_heard.get(0) == before.store.last_heard.get(0)
+}
+
+test "restarting a reader that's running wipes its memory" {
+  var simulation = run(calm, "")
+  expect simulation.cluster.readers[0]?.known.parents.size == 1
+  simulation.perform(:restart(0))
+  expect simulation.cluster.readers[0]?.known.parents.size == 0
+}
