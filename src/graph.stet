@@ -55,3 +55,16 @@ test "lanes make room for a split, and close up after a merge" {
     | 7 |
     """
 }
+
+test "a junction may have several lanes on either side" {
+  var source = feed.Feed.new(retention: 1h)
+  for step, boundary in ["B", "C", "D", "E"] { source.split(2 * step, boundary) }
+  source.merge(1, 3)
+  expect draw(source.logs, _ => "o").last_items(5).map(row => row.drawing).join("\n") == """
+    | | | |\\
+    | | | o |
+    | | | | o
+    |/ / / /
+    o | | |
+    """
+}

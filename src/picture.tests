@@ -55,3 +55,30 @@ test last_status {
   "3s disconnect r1"                        => "held by r1, disconnected"
   "3s split all at M into a m"              => "waits for all (being read) and a listing that shows it"
 }
+
+// r2 goes out of action after it has checked in, and before it has claimed its half.
+test "an unclaimed log names the reader whose share it's in, and holds up its descendants" {
+  (fault, outage_name) = each(("crash", "crashed"), ("disconnect", "disconnected"))
+  text = """
+    0s split all at M into a m
+    1600ms {fault} r2
+    3s split m at T into m2 t
+    4s split t at W into t2 w
+    4s merge m2 t2 into m3
+    """
+  expect picture_after(text) == """
+             log  titles  applied  status
+    *        all  ..          0/0  finished
+    |\\
+    @ |      a    ..M         0/0  read by r1
+    | o      m    M..         0/0  ready, and waits to be claimed by r2, {outage_name}
+    | |\\
+    | o |    m2   M..T        0/0  waits for m (unclaimed)
+    | | o    t    T..         0/0  waits for m (unclaimed)
+    | | |\\
+    | | o |  t2   T..W        0/0  waits for t (not started) and a listing that shows it
+    | | | o  w    W..         0/0  waits for t (not started) and a listing that shows it
+    | |/ /
+    | o |    m3   M..W        0/0  waits for m2 (not started) and t2 (not listed) and a listing that shows it
+    """
+}

@@ -84,6 +84,33 @@ test "a run that's stuck says so, and counts what's unread" {
   expect report.text.ends_with("1 edit: 0 applied, 0 lost in gaps, 1 unread\n")
 }
 
+test "each line of the script is told, and `show` draws the logs as they are then" {
+  report = play_texts(
+    "",
+    """
+      1ms hide all
+      12ms disconnect r2
+      123ms crash r1
+      1s show
+      2s restart r1
+      2s reconnect r2
+      2s unhide all
+      """,
+  )
+  expect report.text.split_text("\n\n").list()[..3].join("\n") == """
+      0.001s  all is hidden from listings
+      0.012s  r2 is disconnected
+      0.123s  r1 crashes
+      1.000s  the logs so far:
+       log  titles  applied  status
+    o  all  ..          0/0  waits for a working reader
+      2.000s  r1 restarts
+      2.000s  r2 is reconnected
+      2.000s  all is no longer hidden
+      3.000s  the readers have caught up:
+    """
+}
+
 test "a title can't send escape codes to the terminal" {
   report = play_texts("1s \u{1b}[2J", "0s split all at \u{1b} into \u{1b} b", each(0s, 1h))
   expect not report.text.contains("\u{1b}")

@@ -32,12 +32,11 @@ pub fn of_log(nodes: Cluster, links: Network, log: LogId) -> Status {
     promises.may_start(nodes.feed, nodes.store, log) and is_seen(nodes, links, log)
   }
 
-  // A holder is the log's owner, and is said to be out of action exactly if it is.
-  claim if result is :held(holding) {
-    nodes.store.leases[log].owner == holding.reader
-      and (holding.outage is none) == is_working(nodes, links, holding.reader)
-      and (holding.outage == :crashed) == (nodes.readers[holding.reader] is none)
+  claim if result is :held(owner) {
+    nodes.store.leases[log].owner == owner.reader and has_true_outage(nodes, links, owner)
   }
+
+  claim if result is :unclaimed(some(heir)) { has_true_outage(nodes, links, heir) }
 
   lease = nodes.store.leases.get(log) else return :waiting(blockers(nodes, links, log))
   if lease.is_finished { return :finished }
@@ -50,6 +49,12 @@ pub fn of_log(nodes: Cluster, links: Network, log: LogId) -> Status {
 
 spec fn is_working(nodes: Cluster, links: Network, id: ReaderId) -> Bool {
   id < nodes.readers.size and nodes.readers[id] is not none and not links.disconnected.has(id)
+}
+
+spec fn has_true_outage(nodes: Cluster, links: Network, who: Holder) -> Bool {
+  who.reader < nodes.readers.size
+    and (who.outage is none) == is_working(nodes, links, who.reader)
+    and (who.outage == :crashed) == (nodes.readers[who.reader] is none)
 }
 
 spec fn is_seen(nodes: Cluster, links: Network, log: LogId) -> Bool {
