@@ -222,6 +222,13 @@ pub fn Feed.is_retired(self, log: LogId) -> Bool {
 pub fn Feed.list(self, wanted: Set<LogId>, left_out: Set<LogId>) -> List<Listed> {
   claim every entry in result { @is_true_entry(entry) }
 
+  // However old a log is, a reader that asks for it by name can find it.
+  claim every log in 0..@logs.size {
+    if not left_out.has(log) and (wanted.has(log) or not @logs[log].is_closed()) {
+      any entry in result { entry.log == log }
+    }
+  }
+
   var listing = List<Listed>()
   for log in 0..@logs.size {
     if left_out.has(log) or (@is_retired(log) and not wanted.has(log)) { continue }

@@ -64,3 +64,13 @@ test "a retired log is listed only when it's asked for" {
   expect feed.list(Set(), Set()).map(entry => entry.log) == [1, 2]
   expect feed.list(wanted: Set.of([0]), left_out: Set()).map(entry => entry.log) == [0, 1, 2]
 }
+
+test "a log retires when it has been closed for exactly the retention" {
+  var feed = Feed.new(retention: 10s)
+  feed.advance(5s)
+  feed.split(0, "M")
+  feed.advance(15s - 1us)
+  expect feed.list(Set(), Set()).map(entry => entry.log) == [0, 1, 2]
+  feed.advance(15s)
+  expect feed.list(Set(), Set()).map(entry => entry.log) == [1, 2]
+}

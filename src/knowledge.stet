@@ -50,6 +50,11 @@ pub fn Knowledge.is_ready(self, log: LogId) -> Bool {
 pub fn Knowledge.logs_to_start(self) -> List<LogId> {
   claim every log in result { @is_ready(log) }
 
+  // No log that's ready is passed over.
+  claim every log: LogId {
+    if @is_ready(log) and not @leases.has(log) { result.has(log) }
+  }
+
   @parents.keys().filter(log => not @leases.has(log) and @is_ready(log))
 }
 

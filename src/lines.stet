@@ -8,6 +8,11 @@ pub data BadLine { number: Int, problem: Text }
 pub fn Line.error(self, take problem: Text) -> BadLine { BadLine { number: @number, problem } }
 
 pub fn timed_lines(text: Str) -> List<Line> {
+  // The simulation takes the lines in turn, and its clock can't go back.
+  claim if succeeds {
+    every i, line in result { line.at >= 0s and (i == 0 or result[i - 1].at <= line.at) }
+  }
+
   var lines = List<Line>()
   for index, untrimmed in text.lines() {
     line = untrimmed.trim()

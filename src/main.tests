@@ -1,6 +1,6 @@
 // These tests run the real main on a simulated machine.
 import time
-import server/scenarios { CommandResult, run_command, start_command }
+import server/scenarios { CommandResult, run_command, start_command, write_file }
 
 fn with_tool(scene: fn()) {
   files = [
@@ -70,6 +70,15 @@ test "--batch is the most edits that are applied at one time" with scenarios {
     printed = run_command("burst empty --applied {option}").stdout
     applied = printed.lines().filter(line => line.contains("applies"))
     expect applied.chunks_by(line => line[..8]).map(batch => Int(batch.size)) == sizes
+  })
+}
+
+test "an edit is kept for a day, unless --retention says otherwise" with scenarios {
+  with_tool(() => {
+    (back_at, exit_code) = each(("23h59m", 0), ("24h", 1))
+    write_file("outage", "0s crash r1\n{back_at} restart r1")
+    expect run_command("burst outage --readers 1").exit_code == exit_code
+    expect run_command("burst outage --readers 1 --retention 25h").exit_code == 0
   })
 }
 

@@ -30,3 +30,8 @@ test "a listing may lack a new log, and always lacks a hidden one" {
   var forgetful = Network(Faults { omissions: 100 }, seed: 1)
   expect forgetful.left_out(source).size == 3
 }
+
+test "with no lag, a log is listed from the moment that it opens" {
+  var network = Network(Faults {}, seed: 1)
+  expect network.left_out(Feed.new(retention: 1h)).is_empty()
+}

@@ -23,11 +23,12 @@ test "a reader starts, claims and reads a log, and asks again at each tick" {
   expect reader.tick() == [:check_in, :list(Set()), :read_log(0, 0)]
 }
 
-test "a silent peer's log is claimed once its time is up, and an older roster is ignored" {
+test "a silent peer's log is claimed once its time is up, and an old or repeated roster is ignored" {
   var reader = Reader(0, lease_time: 5s)
   theirs = Lease { owner: 1, term: 3, position: 7 }
   expect reader.receive(roster(4999ms, [(0, theirs)])) == []
   expect reader.receive(roster(5s, [(0, theirs)])) == [:claim_lease(0, 3)]
+  expect reader.receive(roster(5s, [(0, theirs)])) == []
   expect reader.receive(roster(4s, [(0, Lease {})])) == []
   expect reader.receive(:lease(0, Lease { ..theirs, owner: 0, term: 4 })) == [:read_log(0, 7)]
 }

@@ -40,3 +40,8 @@ test "a boundary belongs to the right side" {
   expect left.split("M") is none and right.split("M") is none and right.split("A") is none
   expect left.join(right) == Titles {} and right.join(left) is none
 }
+
+test "titles are compared byte by byte, so capitals come first" {
+  (left, right) = Titles {}.split("ant") else panic("ant is inside")
+  expect left.has("Zebra") and not right.has("Zebra") and right.has("ants")
+}
