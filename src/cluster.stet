@@ -175,6 +175,5 @@ pub fn Cluster.tally(self) -> Tally {
   claim result.applied + result.lost + result.unread == @feed.edit_count
 
   (applied, lost) = (@store.applied.size, @store.gaps.sum(gap => gap.to - gap.from))
-  proof soundness.the_rest_are_unread(@feed, @store, @feed.logs.size)
   Tally { applied, lost, unread: @feed.edit_count - applied - lost }
 }

@@ -72,9 +72,3 @@ pub proof fn passed_count_moves(before: Store, after: Store, moved: LogId, log_c
   claim passed_count(after, log_count) - passed_count(before, log_count)
     == if moved < log_count { after.position(moved) - before.position(moved) } else { 0 }
 }
-
-pub proof fn the_rest_are_unread(source: Feed, saved: Store, log_count: Size) {
-  require log_count <= source.logs.size
-  claim source.logs[..log_count].sum(log => log.edits.size) - passed_count(saved, log_count)
-    == range_list(0, log_count).sum(log => source.logs[log].edits.size - saved.position(log))
-}
