@@ -91,6 +91,17 @@ test "a long ancestry isn't called stuck while it's being discovered or finished
   expect catches_up_without_patience(simulation)
 }
 
+test "discovering, starting and finishing a log each count as progress, and claiming it doesn't" {
+  var simulation = Simulation(Settings { ..calm, reader_count: 1 }, []), seen = List<Int>()
+  for action in [Action.hide(1), :hide(2), :show, :split(0, "M")] {
+    simulation.perform(action)
+    simulation.run_to(simulation.now() + tick_interval)
+    seen.push(simulation.progress())
+  }
+
+  expect seen == [1, 2, 2, 3]
+}
+
 test "a repeated request is answered twice, a lost one never, and no message is kept" {
   (faults, replies) = each((Faults {}, 2), (Faults { repeats: 100 }, 4), (Faults { loss: 100 }, 0))
   var simulation = Simulation(Settings { ..calm, faults }, [])
