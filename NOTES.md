@@ -14,11 +14,13 @@
 2. A log isn't started until all of its parents are finished. A merged log waits for both.
 3. A log is finished only when it's closed and has been read to its end. Being absent from a
    listing never finishes it.
-4. No edit goes missing silently. Each one that the readers pass is either applied or reported in a
-   gap, and a gap holds only edits that had expired.
+4. No edit goes missing silently. Each one that the readers pass is either applied or reported in one
+   gap, never both, and a gap holds only edits that had expired.
 5. A saved position never goes back, and a reader that has lost a log can't save to it.
 6. While a reader is running and can be reached, the work gets done: a crashed reader's logs are
-   inherited, and the ready logs are shared evenly.
+   inherited, and the ready logs are shared evenly, each to exactly one live reader.
+7. The report is true. Exit code 0 means that every edit was applied, a gap names just the pages that
+   lost an edit in it, and a waiting log is shown with just what's blocking it.
 
 ## Other rules
 - Titles are compared byte by byte, so `Zebra` comes before `ant`. A title that equals a split's

@@ -80,17 +80,41 @@ lost, repeated or reordered, and whatever listings leave out (src/promises.stet,
 - A page's edits are applied in their original order. None is applied twice, and none is made up.
 - No log is started until all of its parents are finished.
 - A log is finished only if it's closed and its saved position is at its end.
-- Every edit before a saved position was applied or is in a recorded gap, and a gap holds only
-  edits that had expired.
-- A saved position never goes back, and a finished log stays finished.
+- Every edit before a saved position was applied or is in a recorded gap, and never both. A gap holds
+  only edits that had expired, and no edit is in two gaps.
+- A saved position never goes back, and a finished log stays finished. A message moves a log on only
+  if it's from the log's owner at the time.
 
-It's also proved that a reader believes a log is finished only on the store's word, that a save from
-anyone but a log's owner changes nothing, and that the shares a reader works out differ by at most
-one log.
+These are proved of what the command concludes. Putting it into words and printing it is only tested.
+
+- Exit code 0, other than for `--help`, means that every edit parsed from EDITS was applied. So does
+  having caught up with no gap. That a run with nothing wrong does exit with 0 is only tested.
+- The summary's counts of applied, lost and unread edits are right, and add up to the edits made.
+- The pages named for a gap are exactly those that lost an edit in it.
+- A waiting log's blockers are exactly its unfinished parents, and the lack of a working reader or
+  else of one that has seen it listed. What a crashed or disconnected reader saw doesn't count.
+- A log's holder is its owner, and is called crashed or disconnected exactly when it's out of action.
+  Which reader an unclaimed log is waiting for is only tested.
+- Each option's value is copied into the run's plan. What it then does is only tested.
+
+And these are proved of single steps:
+
+- In the shares that a reader works out from a roster, each live reader has one share. If there is
+  one, each started, unfinished log is in exactly one share, and no other log is in any. The shares
+  differ by at most one log, and a reader claims only logs from its own.
+- A reader believes that a log is finished only on the store's word. Its list of logs to start has
+  every one that it knows to be ready and doesn't know to have been started.
+- The feed lists any log that's open or asked for by name, unless the network leaves it out.
 
 ## What's only tested
-The proofs say that nothing wrong happens, and not that anything happens. It's only tested that the
-readers catch up once faults stop, inherit a crashed peer's logs and settle on even shares, and that
-an edit in a gap isn't also applied. So are reading the two files, the simulated clock and network,
-and all that's printed, including the blockers and the gap reports. Indexes and arithmetic that
-aren't proved safe are checked at run time.
+The proofs don't say that the readers get anywhere. It's only tested that they catch up once faults
+stop, inherit a crashed peer's logs and settle on even shares, that only one of two rival claims
+wins, and when a run is called stuck. So are reading the two files, and the simulated clock and
+network, including that each edit is made at its time.
+
+Besides fixed cases, random runs check each printed event, the last picture's rows and the summary
+against the spec (src/report.tests). Others take away a waiting log's blockers, and check that it
+starts just then (src/status.tests). The lines of the drawing are checked only on fixed cases.
+
+Indexes and arithmetic that aren't proved safe are checked at run time, and so is that some open log
+holds each edit's title. The proofs don't rule out a panic there, or a run that never ends.
