@@ -64,6 +64,18 @@ test "--patience is waited out, after the lag and a lease" with scenarios {
   })
 }
 
+test "a slow network that loses nothing is given the time to hand a log over" with scenarios {
+  with_tool(() => {
+    write_file("late", "1s Ant\n1h Ant")
+    write_file("crash", "1h crash r1")
+    expect_ending(
+      "late crash --readers 2 --delay 3m --loss 0 --omit 0",
+      0,
+      "2 edits: 2 applied, 0 lost in gaps, 0 unread\n",
+    )
+  })
+}
+
 test "--batch is the most edits that are applied at one time" with scenarios {
   with_tool(() => {
     (option, sizes) = each(("", [10, 10, 5]), ("--batch 12", [12, 12, 1]))
