@@ -1,3 +1,4 @@
+import random
 import ./audit
 
 const calm = Settings { reader_count: 2, batch_size: 3, retention: 1h, faults: Faults {}, seed: 1 }
@@ -65,6 +66,31 @@ test "a run that can't go on is given up, and one that can isn't" {
 
   slow = Settings { ..calm, faults: each(Faults { lag: 10m }, Faults { delay: 20s }) }
   expect run(slow, "5s split all at M into a m").cluster.is_caught_up()
+}
+
+// Patience is for lost messages and incomplete listings. However slow the network is, and whatever
+// has just happened, a run without those needs none.
+test "a run isn't called stuck if a reader is working and nothing is being lost" (seed: u32) {
+  var rng = random.new(seed)
+  for delay in [0s, 500ms, 2s, 8s] {
+    faults = Faults { delay, lag: 3s * rng.below(2), repeats: rng.below(101) }
+    reader_count = 1 + rng.below(5)
+    end = (1s + delay) * rng.below(20)
+    last_edits = steady_edits()[..3].map(planned => PlannedEdit { ..planned, at: end })
+    var simulation = Simulation(Settings { ..calm, reader_count, faults, seed }, last_edits)
+    simulation.perform(:split(0, "M"))
+    simulation.run_to(end)
+    simulation.perform([Action.show, :split(2, "T"), :merge(1, 2)][rng.below(3)])
+
+    survivor = rng.below(reader_count)
+    for id in 0..reader_count {
+      fates = [Action.show, :restart(id), :crash(id), :disconnect(id)]
+      simulation.perform(fates[rng.below(if id == survivor { 2 } else { 4 })])
+    }
+
+    simulation.run_to_end(patience: 0s)
+    expect simulation.is_caught_up()
+  }
 }
 
 fn catches_up_without_patience(take simulation: Simulation) -> Bool {
