@@ -33,5 +33,5 @@
 - Restarting a running reader wipes its memory. It resumes any logs that nobody has taken from it.
 - A log's name can't be used again. A mistake in either file is refused before the run begins.
 - After the last line of both files, the run goes on until the readers catch up. It's called stuck if
-  no log is discovered, started, read further or finished for `--patience`, plus `--lag` and the
+  no log is discovered, started, read further or finished for `--patience`, plus `--lag` and twice the
   time that a lease lasts. So a very lossy run may be called stuck, though it could still finish.

@@ -57,10 +57,10 @@ test "--lag keeps a new log out of the listings, but for no longer than it says"
   })
 }
 
-test "--patience is waited out, after the lag and a lease" with scenarios {
+test "--patience is waited out, after the lag and two leases" with scenarios {
   with_tool(() => {
-    expect time_of("STUCK", "empty empty --omit 100") == 2m + 2s + 5s
-    expect time_of("STUCK", "empty empty --omit 100 --patience 20s --lag 3s --delay 1s") == 33s
+    expect time_of("STUCK", "empty empty --omit 100") == 2m + 2s + 10s
+    expect time_of("STUCK", "empty empty --omit 100 --patience 20s --lag 3s --delay 1s") == 43s
   })
 }
 

@@ -78,11 +78,11 @@ pub fn Simulation.run_to(edit self, time: Duration) {
 }
 
 // Runs until the last edit is made and the readers have caught up, or until they've got nowhere for
-// `patience`. That's on top of the time it may take for a listing to show a log, or a lease to
-// lapse.
+// `patience`. That's on top of the time it may take for a listing to show a log, for a lease to
+// lapse, and as long again for the round trips in which an heir claims the log, reads it and saves.
 pub fn Simulation.run_to_end(edit self, patience: Duration) {
   if @planned.last()?.at is some(last) and last > @now() { @run_to(last) }
-  longest_lull = patience + @network.faults.lag + @cluster.config.lease_time
+  longest_lull = patience + @network.faults.lag + @cluster.config.lease_time * 2
   var progress = @progress(), progressed_at = @now()
   while not @is_caught_up() and @now() - progressed_at < longest_lull {
     @run_to(@now() + tick_interval)
