@@ -84,6 +84,15 @@ test "a run that's stuck says so, and counts what's unread" {
   expect report.text.ends_with("1 edit: 0 applied, 0 lost in gaps, 1 unread\n")
 }
 
+test "edits that expired where no reader got to them are a gap too" {
+  report = play_texts("1s Ant\n9s Bee\n9s Cat\n50s Dog", "5s crash r1\n5s crash r2", retention: 40s)
+  expect report.text.ends_with("""
+    4 edits: 1 applied, 2 lost in gaps, 1 unread
+    gap in all: 2 edits expired unread, from position 1, to Bee | Cat
+
+    """)
+}
+
 test "each line of the script is told, and `show` draws the logs as they are then" {
   report = play_texts(
     "",
