@@ -163,7 +163,8 @@ fn Onlooker.read_line(edit self, line: Str) {
       @logs[log].position += 1
     }
     [reader, "reports", "a", "GAP", "in", name, count, ..] => {
-      @pass_gap(line, @held_log(name, reader), count.to_int() else panic("a count"))
+      gap = @pass_gap(@held_log(name, reader), count.to_int() else panic("a count"))
+      expect line.ends_with(gap)
     }
     [reader, "finishes", name] => {
       log = @held_log(name, reader)
@@ -188,7 +189,13 @@ fn Onlooker.has_expired(self, made: SceneEdit) -> Bool {
   made.at + @scene.settings.retention <= @now
 }
 
-fn Onlooker.pass_gap(edit self, line: Str, log: Int, count: Int) {
+// The edits that the timeline hasn't got to, and that can no longer be read.
+fn Onlooker.expired_count(self, log: Int) -> Int {
+  @scene.logs[log].edits[@logs[log].position..].count(made => @has_expired(made))
+}
+
+// Returns the words for the gap.
+fn Onlooker.pass_gap(edit self, log: Int, count: Int) -> ignorable Text {
   from = @logs[log].position
   var pages = List<Text>()
   for missed in @scene.logs[log].edits[from..from + count] {
@@ -198,10 +205,11 @@ fn Onlooker.pass_gap(edit self, line: Str, log: Int, count: Int) {
 
   size = count.with_noun("edit", "edits")
   gap = "in {@scene.logs[log].name}: {size} expired unread, from position {from}"
-  expect count > 0 and line.ends_with(gap)
+  expect count > 0
   @gap_lines.add("gap {gap}, to {pages.join(" | ")}\n")
   @logs[log].position += count
   @logs[log].lost += count
+  gap
 }
 
 // The last picture's row for a log agrees with the timeline.
@@ -215,7 +223,7 @@ fn Onlooker.expect_row(self, picture_text: Str, log: Int) {
   expect row.contains("  finished") == followed.is_finished
   expect row.contains(" {followed.owner}") or followed.is_finished
 
-  expired = given.edits[followed.position..].count(made => @has_expired(made))
+  expired = @expired_count(log)
   var notes = List<Text>()
   if followed.lost > 0 { notes.push("{followed.lost} lost in a gap") }
   if expired > 0 { notes.push("{expired} expired unread") }
@@ -243,6 +251,14 @@ fn expect_true_story(scene: Scene) -> Report {
   for line in timeline.lines() { onlooker.read_line(line) }
   for log in 0..scene.logs.size { onlooker.expect_row(picture_text, log) }
 
+  passed = onlooker.logs.sum(log => log.position)
+
+  // Whether or not a reader got that far, each edit that expired unread is in a gap by the end.
+  for log in 0..scene.logs.size {
+    expired = onlooker.expired_count(log)
+    if expired > 0 { onlooker.pass_gap(log, expired) }
+  }
+
   lost = onlooker.logs.sum(log => log.lost)
   applied = timeline.count(" applies from ")
   unread = scene.edit_count - onlooker.logs.sum(log => log.position)
@@ -254,7 +270,7 @@ fn expect_true_story(scene: Scene) -> Report {
   expect is_caught_up != timeline.ends_with("the readers are STUCK:")
   expect report.is_complete == (is_caught_up and applied == scene.edit_count)
   if is_caught_up {
-    expect unread == 0
+    expect passed == scene.edit_count
     expect onlooker.logs.map(log => log.is_finished) == scene.logs.map(log => log.is_closed)
   }
 
