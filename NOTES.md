@@ -15,7 +15,8 @@
 3. A log is finished only when it's closed and has been read to its end. Being absent from a
    listing never finishes it.
 4. No edit goes missing silently. Each one that the readers pass is either applied or reported in one
-   gap, never both, and a gap holds only edits that had expired.
+   gap, never both, and a gap holds only edits that had expired. When a run ends, every edit that
+   has expired and wasn't applied is in a gap, even if no reader got to it.
 5. A saved position never goes back, and a reader that has lost a log can't save to it.
 6. While a reader is running and can be reached, the work gets done: a crashed reader's logs are
    inherited, and the ready logs are shared evenly, each to exactly one live reader.
@@ -28,6 +29,7 @@
 - Edits with the same time are made in the file's order, and before any script line with that time.
 - An edit expires when it's exactly as old as the retention. It counts as unread until it's saved.
 - A gap is reported by the reader that reaches it. Until then, its edits show as "expired unread".
+  The summary counts and lists the gaps that no reader reached too, after the others.
 - A closed log drops out of the listings once it has been closed for as long as the retention.
 - Hiding a log doesn't make a reader forget it, and a log that's started needs no listing.
 - Restarting a running reader wipes its memory. It resumes any logs that nobody has taken from it.

@@ -89,6 +89,8 @@ These are proved of what the command concludes. Putting it into words and printi
 
 - Exit code 0, other than for `--help`, means that every edit parsed from EDITS was applied. So does
   having caught up with no gap. That a run with nothing wrong does exit with 0 is only tested.
+- An edit is in one of the summary's gaps exactly when it has expired and wasn't applied, even if the
+  readers got stuck before it.
 - The summary's counts of applied, lost and unread edits are right, and add up to the edits made.
 - The pages named for a gap are exactly those that lost an edit in it.
 - A waiting log's blockers are exactly its unfinished parents, and the lack of a working reader or

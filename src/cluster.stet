@@ -5,7 +5,7 @@ import ./messages { Reply, Request }
 import ./promises
 import ./reader { Reader }
 import ./soundness
-import ./store { ReaderId, Store }
+import ./store { Gap, ReaderId, Store }
 
 pub type Count = Int where it >= 1
 
@@ -167,13 +167,53 @@ pub fn Cluster.is_caught_up(self) -> Bool {
   true
 }
 
+// The gaps of a run that ends now: those that the readers reported, and then any that they have yet
+// to reach.
+pub fn Cluster.final_gaps(self) -> List<Gap> {
+  // An edit is in a gap exactly when it has expired and wasn't applied.
+  claim every log in 0..@feed.logs.size {
+    every at, made in @feed.logs[log].edits {
+      promises.is_in_a_gap(result, log, at)
+        == (@feed.now - made.at >= @feed.retention and not @store.applied.has(made))
+    }
+  }
+
+  claim result.sum(gap => gap.to - gap.from)
+    == promises.lost_count(@store) + promises.expired_ahead_count(@feed, @store)
+
+  var gaps = copy @store.gaps
+  for log in 0..@feed.logs.size {
+    invariant every other in 0..@feed.logs.size {
+      every at, made in @feed.logs[other].edits {
+        promises.is_in_a_gap(gaps, other, at)
+          == (promises.is_in_a_gap(@store.gaps, other, at)
+            or (other < log and at >= @store.position(other) and @feed.has_expired(made.at)))
+      }
+    }
+
+    invariant gaps.sum(gap => gap.to - gap.from)
+      == promises.lost_count(@store)
+        + range_list(0, log).sum(other => promises.expired_ahead_in(@feed, @store, other))
+
+    from = @store.position(log)
+    to = @feed.first_kept(log, from)
+    proof soundness.expired_edits_are_counted(@feed, @feed.logs[log].edits[from..], to - from)
+    if from < to { gaps.push(Gap { log, from, to }) }
+  }
+
+  gaps
+}
+
 pub data Tally { applied: Int, lost: Int, unread: Int }
 
+// The counts for a run that ends now. Only an edit that could still be read is `unread`.
 pub fn Cluster.tally(self) -> Tally {
-  claim result.applied == @store.applied.size and result.lost == promises.lost_count(@store)
-  claim result.unread == promises.unread_count(@feed, @store)
+  claim result.applied == @store.applied.size
+  claim result.lost == promises.lost_count(@store) + promises.expired_ahead_count(@feed, @store)
+  claim result.unread
+    == promises.unread_count(@feed, @store) - promises.expired_ahead_count(@feed, @store)
   claim result.applied + result.lost + result.unread == @feed.edit_count
 
-  (applied, lost) = (@store.applied.size, @store.gaps.sum(gap => gap.to - gap.from))
+  (applied, lost) = (@store.applied.size, @final_gaps().sum(gap => gap.to - gap.from))
   Tally { applied, lost, unread: @feed.edit_count - applied - lost }
 }

@@ -47,12 +47,22 @@ pub type Feed {
   claim every log in @open_logs { log < @logs.size and not @logs[log].is_closed() }
   claim @edit_count == @logs.sum(log => log.edits.size)
   claim edits_are_in_place(@logs, @edit_count)
+  claim edits_are_in_time_order(@logs, @now)
   claim pages_move_forward(@logs)
   claim titles_are_handed_down(@logs)
 
 pub spec fn edits_are_in_place(logs: [ChangeLog], edit_count: Int) -> Bool {
   every log in 0..logs.size {
     every made in logs[log].edits { logs[log].titles.has(made.page) and made.number < edit_count }
+  }
+}
+
+// So a log's edits expire from its front.
+pub spec fn edits_are_in_time_order(logs: [ChangeLog], now: Duration) -> Bool {
+  every log in 0..logs.size {
+    every later, made in logs[log].edits {
+      made.at <= now and every earlier in 0..later { logs[log].edits[earlier].at <= made.at }
+    }
   }
 }
 
@@ -194,7 +204,9 @@ pub fn Feed.has_expired(self, made_at: Duration) -> Bool { @now - made_at >= @re
 pub fn Feed.first_kept(self, log: LogId, from: Size) -> Size {
   require log < @logs.size, from <= @logs[log].edits.size
   claim from <= result <= @logs[log].edits.size
-  claim every i in from..result { @has_expired(@logs[log].edits[i].at) }
+  claim every i in from..@logs[log].edits.size {
+    (i < result) == @has_expired(@logs[log].edits[i].at)
+  }
 
   edits = @logs[log].edits
   var position = from

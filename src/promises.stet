@@ -1,7 +1,7 @@
 // The spec's rules, as statements about the feed and the store. A Cluster is proved to keep them.
 import ./edits { PlannedEdit }
 import ./feed { Edit, Feed, LogId }
-import ./store { Store }
+import ./store { Gap, Store }
 
 // The numbers rise strictly, so no edit is applied twice either.
 pub spec fn pages_are_in_order(applied: [Edit]) -> Bool {
@@ -34,14 +34,14 @@ pub spec fn logs_finish_at_their_end(source: Feed, saved: Store) -> Bool {
   }
 }
 
-pub spec fn is_in_a_gap(saved: Store, log: Int, at: Int) -> Bool {
-  any gap in saved.gaps { gap.log == log and gap.from <= at < gap.to }
+pub spec fn is_in_a_gap(gaps: [Gap], log: Int, at: Int) -> Bool {
+  any gap in gaps { gap.log == log and gap.from <= at < gap.to }
 }
 
 pub spec fn nothing_is_skipped_silently(source: Feed, saved: Store) -> Bool {
   every log in 0..source.logs.size {
     every at, made in source.logs[log].edits {
-      if at < saved.position(log) { saved.applied.has(made) or is_in_a_gap(saved, log, at) }
+      if at < saved.position(log) { saved.applied.has(made) or is_in_a_gap(saved.gaps, log, at) }
     }
   }
 }
@@ -89,6 +89,17 @@ pub spec fn lost_count(saved: Store) -> Int { saved.gaps.sum(gap => gap.to - gap
 // The edits that no reader has passed yet.
 pub spec fn unread_count(source: Feed, saved: Store) -> Int {
   range_list(0, source.logs.size).sum(log => source.logs[log].edits.size - saved.position(log))
+}
+
+// Those of them that have expired.
+pub spec fn expired_ahead_count(source: Feed, saved: Store) -> Int {
+  range_list(0, source.logs.size).sum(log => expired_ahead_in(source, saved, log))
+}
+
+pub spec fn expired_ahead_in(source: Feed, saved: Store, log: Int) -> Int {
+  source.logs[log].edits[saved.position(log)..].count(
+    made => source.now - made.at >= source.retention
+  )
 }
 
 pub spec fn progress_is_kept(before: Store, after: Store) -> Bool {

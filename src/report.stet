@@ -104,12 +104,12 @@ fn Narrator.tell_ending(edit self) {
   is_caught_up = @run.is_caught_up()
   @show(if is_caught_up { "the readers have caught up:" } else { "the readers are STUCK:" })
 
-  (source, saved) = (@run.cluster.feed, @run.cluster.store)
+  source = @run.cluster.feed
   Tally { applied, lost, unread } = @run.cluster.tally()
   @text.add("{edit_count(source.edit_count)}: {applied.with_commas()} applied, ")
   @text.add("{lost.with_commas()} lost in gaps, {unread.with_commas()} unread\n")
 
-  for gap in saved.gaps {
+  for gap in @run.cluster.final_gaps() {
     line = "gap in {@describe_gap(gap)}, to {pages_hurt(source, gap).keys().join(" | ")}"
     @text.add("{printf.replace_control_chars(line)}\n")
   }

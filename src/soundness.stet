@@ -1,7 +1,7 @@
 // Why a Cluster keeps its promises. Every message, and all that a reader believes, is true. Since
 // the feed only grows and the store only moves on, it stays true however late it's acted on. And a
 // true request can't make the store break a promise.
-import ./feed { Feed, LogId }
+import ./feed { Edit, Feed, LogId }
 import ./knowledge { Knowledge }
 import ./messages { Reply, Request }
 import ./promises
@@ -71,4 +71,14 @@ pub proof fn passed_count_moves(before: Store, after: Store, moved: LogId, log_c
   require every log: LogId { log == moved or after.position(log) == before.position(log) }
   claim passed_count(after, log_count) - passed_count(before, log_count)
     == if moved < log_count { after.position(moved) - before.position(moved) } else { 0 }
+}
+
+pub proof fn expired_edits_are_counted(source: Feed, edits: [Edit], expired: Int) {
+  require 0 <= expired <= edits.size
+  require every at, made in edits { (at < expired) == (source.now - made.at >= source.retention) }
+  claim edits.count(made => source.now - made.at >= source.retention) == expired
+
+  if edits.size > 0 {
+    expired_edits_are_counted(source, edits[..edits.size - 1], min(expired, edits.size - 1))
+  }
 }
