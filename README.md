@@ -78,7 +78,8 @@ These hold after any sequence of edits, splits, merges, crashes and restarts, ho
 lost, repeated or reordered, and whatever listings leave out (src/promises.stet, src/cluster.stet):
 
 - A page's edits are applied in their original order. None is applied twice, and none is made up.
-- No log is started until all of its parents are finished.
+- No log is started until all of its parents are finished. A split gives both new logs the old one as
+  their parent, and a merge gives the new log both parents, and the titles of both.
 - A log is finished only if it's closed and its saved position is at its end.
 - Every edit before a saved position was applied or is in a recorded gap, and never both. A gap holds
   only edits that had expired, and no edit is in two gaps.

@@ -45,6 +45,7 @@ pub type Feed {
   open_logs: List<LogId>,  // Lets `publish` skip the closed logs.
 }
   claim every log in @open_logs { log < @logs.size and not @logs[log].is_closed() }
+  claim every log in @logs { log.titles.has(log.titles.from) }
   claim @edit_count == @logs.sum(log => log.edits.size)
   claim edits_are_in_place(@logs, @edit_count)
   claim edits_are_in_time_order(@logs, @now)
@@ -160,6 +161,19 @@ pub fn Feed.publish(edit self, page: Str, summary: Str) {
 pub fn Feed.split(edit self, parent: LogId, boundary: Str) {
   claim @grew_from(old self)
 
+  // Both of the new logs wait for the parent, and between them they have just its titles.
+  claim if succeeds {
+    first = (old @logs).size
+    @logs.size == first + 2
+      and @logs[parent].is_closed()
+      and @logs[first].parents == [parent]
+      and @logs[first + 1].parents == [parent]
+      and every title: Text {
+        @logs[parent].titles.has(title)
+          == (@logs[first].titles.has(title) or @logs[first + 1].titles.has(title))
+      }
+  }
+
   if @logs[parent].is_closed() { fail Refusal.closed }
   (left, right) = @logs[parent].titles.split(boundary) else fail Refusal.boundary_outside
   @close(parent)
@@ -170,6 +184,19 @@ pub fn Feed.split(edit self, parent: LogId, boundary: Str) {
 // Closes two neighbors, given in either order, and opens one log for the titles of both.
 pub fn Feed.merge(edit self, one: LogId, other: LogId) {
   claim @grew_from(old self)
+
+  // The new log waits for both, and has just the titles of both.
+  claim if succeeds {
+    child = (old @logs).size
+    @logs.size == child + 1
+      and @logs[one].is_closed()
+      and @logs[other].is_closed()
+      and (@logs[child].parents == [one, other] or @logs[child].parents == [other, one])
+      and every title: Text {
+        @logs[child].titles.has(title)
+          == (@logs[one].titles.has(title) or @logs[other].titles.has(title))
+      }
+  }
 
   if @logs[one].is_closed() or @logs[other].is_closed() { fail Refusal.closed }
   is_in_order = @logs[one].titles.from < @logs[other].titles.from
@@ -186,6 +213,7 @@ fn Feed.close(edit self, log: LogId) {
 }
 
 fn Feed.open(edit self, take titles: Titles, take parents: List<LogId>) {
+  proved require titles.has(titles.from)
   proved require every older in 0..@logs.size {
     every title: Text {
       if @logs[older].titles.has(title) and titles.has(title) {

@@ -17,16 +17,25 @@ pub fn Titles.split(self, boundary: Str) -> (Titles, Titles)? {
     }
   }
 
+  // Neither side is empty.
+  claim if result is some((left, right)) { left.has(left.from) and right.has(right.from) }
+
   if boundary == @from or not @has(boundary) { return none }
   (Titles { from: @from, to: boundary }, Titles { from: boundary, to: @to })
 }
 
 // Returns none unless `next` begins where this stretch ends.
 pub fn Titles.join(self, next: Titles) -> Titles? {
-  // No title comes from outside the two.
+  // No title comes from outside the two, and unless one is empty, none is dropped.
   claim if result is some(both) {
     every title: Text {
       if both.has(title) { @has(title) or next.has(title) }
+    }
+  }
+
+  claim if result is some(both) and @has(@from) and next.has(next.from) {
+    every title: Text {
+      if @has(title) or next.has(title) { both.has(title) }
     }
   }
 
