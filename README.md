@@ -96,18 +96,20 @@ These are proved of what the command concludes. Putting it into words and printi
 - The pages named for a gap are exactly those that lost an edit in it.
 - A waiting log's blockers are exactly its unfinished parents, and the lack of a working reader or
   else of one that has seen it listed. What a crashed or disconnected reader saw doesn't count.
-- A log's holder is its owner, and is called crashed or disconnected exactly when it's out of action.
-  Which reader an unclaimed log is waiting for is only tested.
+- A started, unfinished log is called held exactly when it has an owner. Its holder is that owner, and
+  is called crashed or disconnected exactly when it's out of action. Which reader an unclaimed log
+  is waiting for is only tested.
 - Each option's value is copied into the run's plan. What it then does is only tested.
 
 And these are proved of single steps:
 
 - In the shares that a reader works out from a roster, each live reader has one share. If there is
   one, each started, unfinished log is in exactly one share, and no other log is in any. The shares
-  differ by at most one log, and a reader claims only logs from its own.
+  differ by at most one log, and a reader claims only logs from its own. Working them out ends.
 - A reader believes that a log is finished only on the store's word. Its list of logs to start has
   every one that it knows to be ready and doesn't know to have been started.
-- The feed lists any log that's open or asked for by name, unless the network leaves it out.
+- The feed lists any log that's open or asked for by name, unless the network leaves it out. A read
+  never returns an edit that has expired.
 
 ## What's only tested
 The proofs don't say that the readers get anywhere. It's only tested that they catch up once faults

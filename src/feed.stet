@@ -246,6 +246,9 @@ pub fn Feed.read(self, log: LogId, from: Size, max_edits: Int) -> Batch {
   require log < @logs.size, from <= @logs[log].edits.size, max_edits >= 1
   claim result.log == log and result.from == from and @is_true_batch(result)
 
+  // An edit that has expired can't be read.
+  claim every made in result.edits { @now - made.at < @retention }
+
   edits = @logs[log].edits
   start = @first_kept(log, from)
   end = start + min(max_edits, edits.size - start)

@@ -43,6 +43,11 @@ fn read_input<T: Owned>(file: cli.File, parse: fn(Str) -> T fails BadLine) -> T 
 fn read_plan(options: Options) -> Plan {
   claim if succeeds { has_every_option(result, options) }
 
+  // The plan has all the edits that were parsed, and no others.
+  claim if succeeds {
+    any edits.parse(_) returned parsed { parsed == result.edits }
+  }
+
   reader_count = Size.of(options.readers) else fail BadInput { message: "--readers is too large" }
   Options { delay, loss, repeats, lag, retention, seed, .. } = options
   faults = Faults { delay, loss, repeats, lag, omissions: options.omit }

@@ -26,6 +26,7 @@ fn largest(shares: [Share]) -> Int {
 // Gives each unfinished log to one live reader, so that no share is two logs larger than another.
 // A log stays with its owner where that allows.
 pub fn shares(roster: Roster, lease_time: Duration) -> List<Share> {
+  claim terminates
   claim every one in result {
     every other in result { one.logs.size <= other.logs.size + 1 }
   }
@@ -84,7 +85,16 @@ spec fn is_unfinished(roster: Roster, log: LogId) -> Bool {
 spec fn readers_of(all: [Share]) -> [ReaderId] { all.map(share => share.reader) }
 spec fn times_shared(all: [Share], log: LogId) -> Int { all.sum(share => share.logs.count_of(log)) }
 
+// The sum of the squares of the shares' sizes. Moving a log to a share that's two smaller lowers
+// it.
+spec fn unevenness(all: [Share]) -> Int {
+  claim result >= 0
+
+  all.sum(share => share.logs.size * share.logs.size)
+}
+
 fn even_out(edit all: [Share]) {
+  claim terminates
   claim every one in all {
     every other in all { one.logs.size <= other.logs.size + 1 }
   }
@@ -93,9 +103,15 @@ fn even_out(edit all: [Share]) {
   claim every log: LogId { times_shared(all, log) == times_shared(old all, log) }
 
   loop {
+    decreases unevenness(all)
+
     (from, to) = (largest(all), smallest(all))
     if all[from].logs.size - all[to].logs.size < 2 { return }
+    spec before = unevenness(all)
+    spec (large, small) = (all[from].logs.size, all[to].logs.size)
     log = all[from].logs.pop() else panic("the largest share has two logs or more")
+    prove unevenness(all) == before - 2 * large + 1
     all[to].logs.push(log)
+    prove unevenness(all) == before - 2 * large + 2 * small + 2
   }
 }

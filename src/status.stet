@@ -25,6 +25,10 @@ pub type Blocker =
 pub fn of_log(nodes: Cluster, links: Network, log: LogId) -> Status {
   claim (result is :waiting(_)) == not nodes.store.leases.has(log)
   claim (result is :finished) == nodes.store.is_finished(log)
+  claim (result is :unclaimed(_))
+    == (nodes.store.leases.get(log) is some(started)
+      and not started.is_finished
+      and started.owner is none)
   claim if result is :waiting(found) { are_the_blockers(nodes, links, log, found) }
 
   // A log isn't called ready unless it may be started, and a reader is in a position to start it.
