@@ -105,7 +105,8 @@ And these are proved of single steps:
 
 - In the shares that a reader works out from a roster, each live reader has one share. If there is
   one, each started, unfinished log is in exactly one share, and no other log is in any. The shares
-  differ by at most one log, and a reader claims only logs from its own. Working them out ends.
+  differ by at most one log, and a reader claims only logs from its own. Working them out ends,
+  and never panics.
 - A reader believes that a log is finished only on the store's word. Its list of logs to start has
   every one that it knows to be ready and doesn't know to have been started.
 - The feed lists any log that's open or asked for by name, unless the network leaves it out. A read

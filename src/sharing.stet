@@ -27,6 +27,8 @@ fn largest(shares: [Share]) -> Int {
 // A log stays with its owner where that allows.
 pub fn shares(roster: Roster, lease_time: Duration) -> List<Share> {
   claim terminates
+  claim never panics
+
   claim every one in result {
     every other in result { one.logs.size <= other.logs.size + 1 }
   }
