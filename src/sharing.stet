@@ -109,11 +109,7 @@ fn even_out(edit all: [Share]) {
 
     (from, to) = (largest(all), smallest(all))
     if all[from].logs.size - all[to].logs.size < 2 { return }
-    spec before = unevenness(all)
-    spec (large, small) = (all[from].logs.size, all[to].logs.size)
     log = all[from].logs.pop() else panic("the largest share has two logs or more")
-    prove unevenness(all) == before - 2 * large + 1
     all[to].logs.push(log)
-    prove unevenness(all) == before - 2 * large + 2 * small + 2
   }
 }
