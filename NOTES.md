@@ -8,6 +8,15 @@
   applied, still in order. Stopping would only let more edits expire.
 - **What if a parent has expired altogether, and is no longer listed?** It still isn't assumed
   finished. A reader asks for it by name, and finishes it like any other log, with a gap.
+- **Is an edit "unread" while it's on its way to the store?** The picture says so. An edit that a
+  reader fetched in time is still applied, so a `show` in between can call it "expired unread" in a
+  run that ends with no gap. The alternative is to leave edits that are in flight out of that note.
+- **Should idle time be skipped?** It isn't, since leases can still lapse on a lossy network. So a
+  file with Unix timestamps for its times runs for hours, printing nothing. The alternatives are to
+  skip quiet stretches, and any handovers in them, or to refuse times past a limit.
+- **How many readers and logs must a run handle?** The spec gives no limit, and none is set. Every
+  roster and listing is sent whole, so time grows with the square of either (README.md has figures).
+  The alternatives are a cap, or to send only what has changed.
 
 ## Rules that must always hold
 1. A page's edits are applied in the order in which they were made, and none is applied twice.
@@ -27,7 +36,8 @@
 - Titles are compared byte by byte, so `Zebra` comes before `ant`. A title that equals a split's
   boundary goes to the second log. A boundary's words are joined by single spaces.
 - Edits with the same time are made in the file's order, and before any script line with that time.
-- An edit expires when it's exactly as old as the retention. It counts as unread until it's saved.
+- A line ends with LF or CR LF. A CR alone is part of the line.
+- An edit expires when it's exactly as old as the retention.
 - A gap is reported by the reader that reaches it. Until then, its edits show as "expired unread".
   The summary counts and lists the gaps that no reader reached too, after the others.
 - A closed log drops out of the listings once it has been closed for as long as the retention.

@@ -38,8 +38,9 @@ o      calm    ..          0/2  waits for front (not started) and sunny (r1, cra
 ```
 
 `--help` lists the options for the readers, the network, the listings and the retention. The same
-seed gives the same run. The exit code is 0 if every edit was applied, 1 if there was a gap or the
-readers got stuck, 2 for bad input, and 3 if the output couldn't be written.
+seed gives the same run. The exit code is 0 if the readers caught up with every edit applied, 1 if
+there was a gap or they got stuck, 2 for bad input, 3 if the output couldn't be written, and 141 if
+its pipe was closed.
 
 ## The two files
 Each line begins with a time, such as `200ms`, `1.5s` or `2m`, and the times can't go back. Blank
@@ -70,8 +71,11 @@ log. Neither of those enforces the ancestry. Twice a second, each reader (src/re
    and only for the log's current owner.
 
 A run's cost grows with its simulated time, even when nothing happens. An idle week takes about 2s.
-Two million edits through some 4,400 logs with 8 readers take about 8s and 530 MB. Each reader hears
-of every other, so the cost also grows with the square of `--readers`, which only memory limits.
+Two million edits through some 4,400 logs with 8 readers take about 8s and 530 MB. Each tick goes
+through every log that there has been, so twice as long a script takes four times as long: with a
+split or a merge every 2s, 6,000 logs take about 10s, and 12,000 about 50s. Each reader hears of
+every other, so the cost also grows with the square of `--readers`. 3,000 take about 1s to read one
+edit, and too many for the memory end the run with 102.
 
 ## What's proved
 These hold after any sequence of edits, splits, merges, crashes and restarts, however messages are
@@ -116,7 +120,8 @@ And these are proved of single steps:
 The proofs don't say that the readers get anywhere. It's only tested that they catch up once faults
 stop, inherit a crashed peer's logs and settle on even shares, that only one of two rival claims
 wins, and when a run is called stuck. So are reading the two files, and the simulated clock and
-network, including that each edit is made at its time.
+network, including that each edit is made at its time. Random runs check that a run with a working
+reader, which loses no message and hides no log, isn't called stuck, even with no patience.
 
 Besides fixed cases, random runs check each printed event, the last picture's rows and the summary
 against the spec (src/report.tests). Others take away a waiting log's blockers, and check that it
