@@ -120,8 +120,9 @@ And these are proved of single steps:
 The proofs don't say that the readers get anywhere. It's only tested that they catch up once faults
 stop, inherit a crashed peer's logs and settle on even shares, that only one of two rival claims
 wins, and when a run is called stuck. So are reading the two files, and the simulated clock and
-network, including that each edit is made at its time. Random runs check that a run with a working
-reader, which loses no message and hides no log, isn't called stuck, even with no patience.
+network, including that each edit is made at its time. Random runs check that, even with no
+patience, a run isn't called stuck if a reader is working, no message is lost, and no log is hidden
+or omitted.
 
 Besides fixed cases, random runs check each printed event, the last picture's rows and the summary
 against the spec (src/report.tests). Others take away a waiting log's blockers, and check that it
