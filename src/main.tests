@@ -139,3 +139,20 @@ test "a reader that goes away ends the tool with 141" with scenarios {
     expect process.wait_for_exit(1m) == 141
   })
 }
+
+test "a time past 30 days is refused, at the first line that has one" with scenarios {
+  with_tool(() => {
+    write_file("dump", "1799345897s Ant\n1799345899s Bee\n")
+    write_file(
+      "long",
+      "# the limit, and then just past it\n30d show\n2592000001ms show\n31d show\n",
+    )
+    (arguments, place, word) =
+      each(("dump empty", "dump:1", "1799345897s"), ("edits long", "long:3", "2592000001ms"))
+    expect run_command(arguments) == CommandResult {
+      exit_code: 2,
+      stderr: "follow: {place}: {word} is past the limit of 30 days (30d). "
+        + "Times count from the start of the run\n",
+    }
+  })
+}
