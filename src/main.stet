@@ -75,6 +75,11 @@ spec fn has_every_option(plan: Plan, options: Options) -> Bool {
     and plan.lists_edits == options.applied
 }
 
+spec fn has_times_within_limit(plan: Plan) -> Bool {
+  (every planned in plan.edits { planned.at <= 24h * 30 })
+    and every step in plan.script.steps { step.at <= 24h * 30 }
+}
+
 fn main() -> u8 {
   // Apart from --help, it exits with 0 only if every edit that it read has been applied.
   claim if result == 0 and not cli.report called {
@@ -84,6 +89,9 @@ fn main() -> u8 {
       }
     }
   }
+
+  // No run begins with a time that's past its limit.
+  claim before report.play(given) { has_times_within_limit(given) }
 
   options = cli.read<Options>("follow") catch e { return cli.report(e) }
   plan = read_plan(options) catch e {

@@ -1,0 +1,24 @@
+const units: List<(Text, Int)> = [
+  ("us", 1),
+  ("ms", 1000),
+  ("s", 1_000_000),
+  ("h", 3_600_000_000),
+  ("d", 86_400_000_000),
+]
+
+// The zeros take a time far past what a Duration, or even an Int, can hold.
+test "a time is refused just when it's past 30 days, however it's written" (past: i8, zeros: u8) {
+  (unit, micros) = units[each(0..units.size)]
+  last_allowed = 30 * 86_400_000_000 / micros
+  count = max(last_allowed + past, 0)
+  word = "{count}{"0".repeat(if past > 0 { zeros % 32 } else { 0 })}{unit}"
+  text = "0s first\n{word} second"
+  if past <= 0 {
+    expect timed_lines(text).map(line => line.at.micros()) == [0, count * micros]
+  } else {
+    expect timed_lines(text) fails BadLine {
+      number: 2,
+      problem: "{word} is past the limit of 30 days (30d). Times count from the start of the run",
+    }
+  }
+}
