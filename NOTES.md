@@ -11,9 +11,6 @@
 - **Is an edit "unread" while it's on its way to the store?** The picture says so. An edit that a
   reader fetched in time is still applied, so a `show` in between can call it "expired unread" in a
   run that ends with no gap. The alternative is to leave edits that are in flight out of that note.
-- **Should idle time be skipped?** It isn't, since leases can still lapse on a lossy network. So a
-  file with Unix timestamps for its times runs for hours, printing nothing. The alternatives are to
-  skip quiet stretches, and any handovers in them, or to refuse times past a limit.
 - **How many readers and logs must a run handle?** The spec gives no limit, and none is set. Every
   roster and listing is sent whole, so time grows with the square of either (README.md has figures).
   The alternatives are a cap, or to send only what has changed.
@@ -31,11 +28,14 @@
    inherited, and the ready logs are shared evenly, each to exactly one live reader.
 7. The report is true. Exit code 0 means that every edit was applied, a gap names just the pages that
    lost an edit in it, and a waiting log is shown with just what's blocking it.
+8. A time past its limit is refused before anything runs, and nothing is refused for being at its
+   limit.
 
 ## Other rules
 - Titles are compared byte by byte, so `Zebra` comes before `ant`. A title that equals a split's
   boundary goes to the second log. A boundary's words are joined by single spaces.
 - Edits with the same time are made in the file's order, and before any script line with that time.
+- A time in a file is rounded down to the microsecond before it's compared with the limit.
 - A line ends with LF or CR LF. A CR alone is part of the line.
 - An edit expires when it's exactly as old as the retention.
 - A gap is reported by the reader that reaches it. Until then, its edits show as "expired unread".

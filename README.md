@@ -43,8 +43,9 @@ there was a gap or they got stuck, 2 for bad input, 3 if the output couldn't be 
 its pipe was closed.
 
 ## The two files
-Each line begins with a time, such as `200ms`, `1.5s` or `2m`, and the times can't go back. Blank
-lines and those that begin with `#` are skipped.
+Each line begins with a time, such as `200ms`, `1.5s` or `2m`. Times count from the start of the run,
+can't go back, and may be 30 days (`30d`) at most, though a run may go on past that while the readers
+catch up. Blank lines and those that begin with `#` are skipped.
 
 A line of EDITS is `TIME TITLE`, or `TIME TITLE | SUMMARY`.
 

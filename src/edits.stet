@@ -1,7 +1,7 @@
 // Reads the file of edits, whose lines look like `1.5s Moon landing | fix the date`.
 import ./lines
 
-pub data PlannedEdit { at: Duration, page: Text, summary: Text }
+pub data PlannedEdit { at: lines.Time, page: Text, summary: Text }
 
 pub fn parse(text: Str) -> List<PlannedEdit> {
   lines.timed_lines(text).map(line => {

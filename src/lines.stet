@@ -1,8 +1,13 @@
 // The layout that both input files share: each line is a time and then what happens at that time.
 // Blank lines, and those that begin with #, are skipped.
 import time
+import ./overflow
 
-pub data Line { number: Int, at: Duration, rest: Str }
+// A run takes longer the more time it simulates, even if nothing happens.
+pub const thirty_days = 720h
+pub type Time = Duration where 0s <= it <= thirty_days
+
+pub data Line { number: Int, at: Time, rest: Str }
 pub data BadLine { number: Int, problem: Text }
 
 pub fn Line.error(self, take problem: Text) -> BadLine { BadLine { number: @number, problem } }
@@ -20,8 +25,7 @@ pub fn timed_lines(text: Str) -> List<Line> {
     if first_word.starts_with("#") { continue }
 
     number = index + 1
-    at = parse_time(first_word)
-      else fail BadLine { number, problem: "expected a time such as 1.5s, but found {first_word}" }
+    at = parse_time(first_word) else fail BadLine { number, problem: problem_with_time(first_word) }
     if lines.last() is some(previous) and at < previous.at {
       fail BadLine { number, problem: "{at} is earlier than the line before" }
     }
@@ -32,9 +36,15 @@ pub fn timed_lines(text: Str) -> List<Line> {
   lines
 }
 
-fn parse_time(word: Str) -> Duration? {
-  at = try time.parse_duration(word)
-  if at >= 0s { at } else { none }
+fn parse_time(word: Str) -> Time? { Time.of(try time.parse_duration(word)) }
+
+fn problem_with_time(word: Str) -> Text {
+  if (time.parse_duration(word) is some(at) and at > thirty_days)
+      or overflow.is_huge_duration(word) {
+    "{word} is past the limit of 30 days (30d). Times count from the start of the run"
+  } else {
+    "expected a time such as 1.5s, but found {word}"
+  }
 }
 
 test "comments and blank lines are skipped, and times may tie" {

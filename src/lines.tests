@@ -22,3 +22,11 @@ test "a time is refused just when it's past 30 days, however it's written" (past
     }
   }
 }
+
+test "what isn't a time isn't said to be past the limit" {
+  word = each("soon", "1799345897", "-31d", "-1799345897000s")
+  expect timed_lines("{word} Ant") fails BadLine {
+    number: 1,
+    problem: "expected a time such as 1.5s, but found {word}",
+  }
+}

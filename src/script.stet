@@ -14,7 +14,7 @@ pub type Action =
   | reconnect(ReaderId)
   | show
 
-pub data Step { at: Duration, action: Action }
+pub data Step { at: lines.Time, action: Action }
 
 // `log_names` has a name for each LogId.
 pub data Script { steps: List<Step>, log_names: List<Text> }

@@ -28,6 +28,13 @@ printf '0s hide all\n30s unhide all\n' > script
 expect_exit 1 "$PROGRAM" edits script --retention 25s
 expect_text out 'gap in all: 1 edit expired unread, from position 0, to Moth'
 
+# The latest time is allowed in both files, and the run goes on past it.
+echo '30d Moth' > last_edit
+echo '30d split all at M into a m' > last_step
+expect_exit 0 "$PROGRAM" last_edit last_step --readers 1 --applied
+expect_text out '2592002.500s  the readers have caught up'
+expect_text out '1 edit: 1 applied'
+
 expect_exit 2 "$PROGRAM" edits missing
 expect_text err 'no such file or folder'
 
