@@ -156,3 +156,42 @@ test "a time past 30 days is refused, at the first line that has one" with scena
     }
   })
 }
+
+test "lines may end with a CR alone, in both files" with scenarios {
+  with_tool(() => {
+    write_file("cr_edits", "# my edits\r1s Ant\r2s Moon | fix the date\r4s Ant\r")
+    write_file("cr_script", "# my script\r3s split all at M into early late\r")
+    perfect = "--delay 0s --loss 0 --repeats 0 --lag 0s --omit 0"
+    expect run_command("cr_edits cr_script {perfect} --readers 1 --applied") == CommandResult {
+      exit_code: 0,
+      stdout: """
+          1.500s  r1 begins all
+          1.500s  r1 applies from all: #1 Ant
+          2.000s  r1 applies from all: #2 Moon | fix the date
+          3.000s  all splits at M into early and late
+          3.500s  r1 finishes all
+          4.500s  r1 begins early
+          4.500s  r1 begins late
+          4.500s  r1 applies from early: #3 Ant
+          4.500s  the readers have caught up:
+
+             log    titles  applied  status
+        *    all    ..          2/2  finished
+        |\\
+        @ |  early  ..M         1/1  read by r1
+        | @  late   M..         0/0  read by r1
+
+        3 edits: 3 applied, 0 lost in gaps, 0 unread
+
+        """,
+    }
+  })
+}
+
+test "a message's line number counts LF, CR LF and CR" with scenarios {
+  with_tool(() => {
+    write_file("mixed", "1s Ant\r\n2s Bee\r\r3s\n4s Cat\n")
+    expect run_command("mixed empty")
+      == CommandResult { exit_code: 2, stderr: "follow: mixed:4: expected the title of a page\n" }
+  })
+}
