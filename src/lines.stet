@@ -18,6 +18,11 @@ pub fn timed_lines(text: Str) -> List<Line> {
     every i, line in result { line.at >= 0s and (i == 0 or result[i - 1].at <= line.at) }
   }
 
+  // No line runs on into the next.
+  claim if succeeds {
+    every line in result { not line.rest.has('\r') and not line.rest.has('\n') }
+  }
+
   var lines = List<Line>()
   for index, untrimmed in text.lines() {
     line = untrimmed.trim()

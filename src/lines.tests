@@ -30,3 +30,44 @@ test "what isn't a time isn't said to be past the limit" {
     problem: "expected a time such as 1.5s, but found {word}",
   }
 }
+
+type Kind = empty | blank | comment | timed | mistake
+
+table End | text: Str {
+  lf      | "\n"
+  cr_lf   | "\r\n"
+  cr      | "\r"
+}
+
+test "each line is used on its own, or is refused by its number, however the lines end" (
+  written: List<(Kind, End)>,
+  has_order_mark: Bool,
+  has_last_end: Bool,
+) {
+  var text = if has_order_mark { "\u{feff}" } else { "" }, number = 0
+  var used = List<(Int, Text)>(), mistakes = List<Int>()
+  for index, (kind, end) in written {
+    is_rest_of_cr_lf = text.ends_with("\r") and kind == :empty and end == :lf
+    if not is_rest_of_cr_lf { number += 1 }
+    text.add(match kind {
+      :empty => ""
+      :blank => " \t"
+      :comment => "# 1s note"
+      :timed => "1s Élan {number}"
+      :mistake => "soon"
+    })
+
+    if index < written.size - 1 or has_last_end { text.add(end.text) }
+    if kind == :timed { used.push((number, "Élan {number}")) }
+    if kind == :mistake { mistakes.push(number) }
+  }
+
+  if mistakes.first() is some(first) {
+    expect timed_lines(text) fails BadLine {
+      number: first,
+      problem: "expected a time such as 1.5s, but found soon",
+    }
+  } else {
+    expect timed_lines(text).map(line => (line.number, "{line.rest}")) == used
+  }
+}
