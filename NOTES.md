@@ -28,7 +28,9 @@
    inherited, and the ready logs are shared evenly, each to exactly one live reader.
 7. The report is true. Exit code 0 means that every edit was applied, a gap names just the pages that
    lost an edit in it, and a waiting log is shown with just what's blocking it.
-8. A time past its limit is refused before anything runs, and nothing is refused for being at its
+8. Each line of either file that isn't blank or a comment is used as a line of its own, or the file
+   is refused.
+9. A time past its limit is refused before anything runs, and nothing is refused for being at its
    limit.
 
 ## Other rules
@@ -36,7 +38,6 @@
   boundary goes to the second log. A boundary's words are joined by single spaces.
 - Edits with the same time are made in the file's order, and before any script line with that time.
 - A time in a file is rounded down to the microsecond before it's compared with the limit.
-- A line ends with LF or CR LF. A CR alone is part of the line.
 - An edit expires when it's exactly as old as the retention.
 - A gap is reported by the reader that reaches it. Until then, its edits show as "expired unread".
   The summary counts and lists the gaps that no reader reached too, after the others.

@@ -45,7 +45,8 @@ its pipe was closed.
 ## The two files
 Each line begins with a time, such as `200ms`, `1.5s` or `2m`. Times count from the start of the run,
 can't go back, and may be 30 days (`30d`) at most, though a run may go on past that while the readers
-catch up. Blank lines and those that begin with `#` are skipped.
+catch up. Blank lines and those that begin with `#` are skipped. A line ends with LF, CR LF or a CR
+alone, and a file may mix them.
 
 A line of EDITS is `TIME TITLE`, or `TIME TITLE | SUMMARY`.
 

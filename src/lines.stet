@@ -18,13 +18,24 @@ pub fn timed_lines(text: Str) -> List<Line> {
     every i, line in result { line.at >= 0s and (i == 0 or result[i - 1].at <= line.at) }
   }
 
+  // Each line that isn't blank or a comment is used.
+  claim if succeeds {
+    every index, written in split_lines(text) {
+      if written.trim().words().first() is some(word) and not word.starts_with("#") {
+        any line in result { line.number == index + 1 }
+      }
+    }
+  }
+
   // No line runs on into the next.
   claim if succeeds {
     every line in result { not line.rest.has('\r') and not line.rest.has('\n') }
   }
 
   var lines = List<Line>()
-  for index, untrimmed in text.lines() {
+  for index, untrimmed in split_lines(text) {
+    invariant every done in lines { not done.rest.has('\r') and not done.rest.has('\n') }
+
     line = untrimmed.trim()
     first_word = line.words().first() else continue
     if first_word.starts_with("#") { continue }
@@ -39,6 +50,13 @@ pub fn timed_lines(text: Str) -> List<Line> {
   }
 
   lines
+}
+
+// A line ends with LF, CR LF or a CR alone. `lines` knows the first two.
+fn split_lines(text: Str) -> List<Str> {
+  claim every line in result { not line.has('\r') and not line.has('\n') }
+
+  text.lines().flat_map(line => line.split('\r').list())
 }
 
 fn parse_time(word: Str) -> Time? { Time.of(try time.parse_duration(word)) }
