@@ -195,3 +195,16 @@ test "a message's line number counts LF, CR LF and CR" with scenarios {
       == CommandResult { exit_code: 2, stderr: "follow: mixed:4: expected the title of a page\n" }
   })
 }
+
+test "an option that's past its limit is refused" with scenarios {
+  with_tool(() => {
+    (option, message) = each(
+      ("--readers 1001", "--readers: the limit is 1,000"),
+      ("--delay 3600001ms", "--delay: the limit is one hour (1h)"),
+      ("--lag 2592000001ms", "--lag: the limit is 30 days (30d)"),
+      ("--patience 721h", "--patience: the limit is 30 days (30d)"),
+    )
+    expect run_command("burst empty {option}")
+      == CommandResult { exit_code: 2, stderr: "follow: {message} (see --help)\n" }
+  })
+}
