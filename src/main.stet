@@ -75,9 +75,13 @@ spec fn has_every_option(plan: Plan, options: Options) -> Bool {
     and plan.lists_edits == options.applied
 }
 
-spec fn has_times_within_limit(plan: Plan) -> Bool {
+spec fn is_within_limits(plan: Plan) -> Bool {
   (every planned in plan.edits { planned.at <= 24h * 30 })
-    and every step in plan.script.steps { step.at <= 24h * 30 }
+    and (every step in plan.script.steps { step.at <= 24h * 30 })
+    and plan.settings.reader_count <= 1000
+    and plan.settings.faults.delay <= 1h
+    and plan.settings.faults.lag <= 24h * 30
+    and plan.patience <= 24h * 30
 }
 
 fn main() -> u8 {
@@ -90,8 +94,8 @@ fn main() -> u8 {
     }
   }
 
-  // No run begins with a time that's past its limit.
-  claim before report.play(given) { has_times_within_limit(given) }
+  // No run begins with a time or an option that's past its limit.
+  claim before report.play(given) { is_within_limits(given) }
 
   options = cli.read<Options>("follow") catch e { return cli.report(e) }
   plan = read_plan(options) catch e {

@@ -208,3 +208,29 @@ test "an option that's past its limit is refused" with scenarios {
       == CommandResult { exit_code: 2, stderr: "follow: {message} (see --help)\n" }
   })
 }
+
+// An option that's allowed gets as far as the missing file, so nothing has to run. The zeros take a
+// value far past what a Duration, or even an Int, can hold.
+test "an option is refused just when it's past its limit, which is named" (past: i8, zeros: u8)
+    with scenarios {
+  with_tool(() => {
+    for (option, last_allowed, unit, limit) in [
+      ("--readers", 1000, "", "1,000"),
+      ("--delay", 3_600_000_000, "us", "one hour (1h)"),
+      ("--lag", 2_592_000_000_000, "us", "30 days (30d)"),
+      ("--patience", 2_592_000_000_000, "us", "30 days (30d)"),
+    ] {
+      value = "{last_allowed + past}{"0".repeat(if past > 0 { zeros % 32 } else { 0 })}{unit}"
+      message = if past > 0 {
+        "{option}: the limit is {limit} (see --help)"
+      } else {
+        "\"x\": no such file or folder"
+      }
+
+      for separator in [" ", "="] {
+        expect run_command("x empty {option}{separator}{value}")
+          == CommandResult { exit_code: 2, stderr: "follow: {message}\n" }
+      }
+    }
+  })
+}
