@@ -11,9 +11,10 @@
 - **Is an edit "unread" while it's on its way to the store?** The picture says so. An edit that a
   reader fetched in time is still applied, so a `show` in between can call it "expired unread" in a
   run that ends with no gap. The alternative is to leave edits that are in flight out of that note.
-- **How many readers and logs must a run handle?** The spec gives no limit, and none is set. Every
-  roster and listing is sent whole, so time grows with the square of either (README.md has figures).
-  The alternatives are a cap, or to send only what has changed.
+- **Should the limits also apply together?** Each is allowed whatever the others are, so some runs
+  within them are still too large. `--readers 1000 --delay 1h` needs over 17 GB, and 1,000 readers
+  would take about two days to reach an edit at `30d`. The alternatives are a limit on readers and
+  time together, or to send only what has changed in a roster.
 
 ## Rules that must always hold
 1. A page's edits are applied in the order in which they were made, and none is applied twice.
@@ -30,8 +31,8 @@
    lost an edit in it, and a waiting log is shown with just what's blocking it.
 8. Each line of either file that isn't blank or a comment is used as a line of its own, or the file
    is refused.
-9. A time past its limit is refused before anything runs, and nothing is refused for being at its
-   limit.
+9. A time or an option past its limit is refused before anything runs, and nothing is refused for
+   being at its limit.
 
 ## Other rules
 - Titles are compared byte by byte, so `Zebra` comes before `ant`. A title that equals a split's

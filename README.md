@@ -37,10 +37,12 @@ o      calm    ..          0/2  waits for front (not started) and sunny (r1, cra
  17.233s  r2 finishes sunny
 ```
 
-`--help` lists the options for the readers, the network, the listings and the retention. The same
-seed gives the same run. The exit code is 0 if the readers caught up with every edit applied, 1 if
-there was a gap or they got stuck, 2 for bad input, 3 if the output couldn't be written, and 141 if
-its pipe was closed.
+`--help` lists the options for the readers, the network, the listings and the retention. `--readers`
+may be 1,000 at most, `--delay` one hour, and `--lag` and `--patience` 30 days each. The same seed
+gives the same run.
+
+The exit code is 0 if the readers caught up with every edit applied, 1 if there was a gap or they got
+stuck, 2 for bad input, 3 if the output couldn't be written, and 141 if its pipe was closed.
 
 ## The two files
 Each line begins with a time, such as `200ms`, `1.5s` or `2m`. Times count from the start of the run,
@@ -72,12 +74,13 @@ log. Neither of those enforces the ancestry. Twice a second, each reader (src/re
 4. Reads its logs. The store applies a batch, records any gap and moves the position in one step,
    and only for the log's current owner.
 
-A run's cost grows with its simulated time, even when nothing happens. An idle week takes about 2s.
+A run's cost grows with its simulated time, even when nothing happens. An idle 30 days take about 15s.
 Two million edits through some 4,400 logs with 8 readers take about 8s and 530 MB. Each tick goes
 through every log that there has been, so twice as long a script takes four times as long: with a
 split or a merge every 2s, 6,000 logs take about 10s, and 12,000 about 50s. Each reader hears of
-every other, so the cost also grows with the square of `--readers`. 3,000 take about 1s to read one
-edit, and too many for the memory end the run with 102.
+every other, so the cost also grows with the square of `--readers`. 1,000 take about 4s for each
+simulated minute. A long `--delay` keeps more messages in memory: at one hour, 200 readers take
+1.4 GB, and 1,000 take over 17 GB. Running out of memory ends the run with 102.
 
 ## What's proved
 These hold after any sequence of edits, splits, merges, crashes and restarts, however messages are
@@ -106,6 +109,11 @@ These are proved of what the command concludes. Putting it into words and printi
   is called crashed or disconnected exactly when it's out of action. Which reader an unclaimed log
   is waiting for is only tested.
 - Each option's value is copied into the run's plan. What it then does is only tested.
+- No run begins with a time or an option that's past its limit. That the limits themselves are
+  allowed, and what a refusal says, are only tested.
+- Unless a file is refused, each of its lines that isn't blank or a comment is taken as a line of its
+  own, with no CR or LF in it. That cutting the file into lines drops nothing and numbers them rightly
+  is only tested, and so is what each line is taken to mean.
 
 And these are proved of single steps:
 
@@ -121,10 +129,9 @@ And these are proved of single steps:
 ## What's only tested
 The proofs don't say that the readers get anywhere. It's only tested that they catch up once faults
 stop, inherit a crashed peer's logs and settle on even shares, that only one of two rival claims
-wins, and when a run is called stuck. So are reading the two files, and the simulated clock and
-network, including that each edit is made at its time. Random runs check that, even with no
-patience, a run isn't called stuck if a reader is working, no message is lost, and no log is hidden
-or omitted.
+wins, and when a run is called stuck. So are the simulated clock and network, including that each
+edit is made at its time. Random runs check that, even with no patience, a run isn't called stuck if
+a reader is working, no message is lost, and no log is hidden or omitted.
 
 Besides fixed cases, random runs check each printed event, the last picture's rows and the summary
 against the spec (src/report.tests). Others take away a waiting log's blockers, and check that it

@@ -5,6 +5,7 @@ import ./cluster { Count }
 import ./edits
 import ./lines { BadLine }
 import ./network { Faults, Percent }
+import ./overflow
 import ./promises
 import ./report { Plan }
 import ./script
@@ -12,24 +13,43 @@ import ./simulation { Settings }
 
 // Simulates readers that follow a change feed as its logs split and merge.
 data Options {
-  edits: cli.File,          // lines such as: 1.5s Moon landing | fix the date
-  script: cli.File,         // lines such as: 4s split all at M into early late
-  readers: Count = 3,       // how many readers there are, named r1, r2 and so on
+  edits: cli.File,          // lines such as: 1.5s Moon landing | fix the date (no later than 30d)
+  script: cli.File,         // lines such as: 4s split all at M into early late (no later than 30d)
+  readers: Readers = 3,     // how many readers there are, named r1, r2 and so on (at most 1,000)
   batch: Count = 10,        // the most edits that one read returns
   retention: Length = 24h,  // how long the feed keeps an edit
-  delay: Length = 100ms,    // the longest that a message takes
+  delay: Delay = 100ms,     // the longest that a message takes (at most 1h)
   loss: Percent = 5,        // the percentage of messages that are lost
   repeats: Percent = 5,     // the percentage of messages that arrive twice
-  lag: Length = 2s,         // how far out of date a listing can be
+  lag: Wait = 2s,           // how far out of date a listing can be (at most 30d)
   omit: Percent = 25,       // the percentage of logs that each listing leaves out
   seed: Int = 1,            // chooses the faults
-  patience: Length = 2m,    // after the last line, give up when nothing has moved for this long
-  applied: Bool,            // print each edit as it's applied
+  // after the last line, give up when nothing has moved for this long (at most 30d)
+  patience: Wait = 2m,
+  applied: Bool,  // print each edit as it's applied
 }
 
 type Length = Duration where it >= 0s, "can't be negative"
+type Readers = Count where it <= 1000, "the limit is 1,000"
+type Delay = Length where it <= 1h, "the limit is one hour (1h)"
+type Wait = Length where it <= 720h, "the limit is 30 days (30d)"
 
 Options is cli.Cli { edits as "EDITS", script as "SCRIPT" }
+
+// cli can't try a `where` on a value that's too large to hold, so its message leaves the limit out.
+fn with_limit_named(take e: cli.Error) -> cli.Error {
+  position = e.position else return e
+  argument: Str = Env.args()[position]
+  value = argument.strip_prefix("{e.name}=") else argument
+  limit: LogLine = match e.name.unquoted() {
+    "--readers" if overflow.is_huge_int(value) => "1,000"
+    "--delay" if overflow.is_huge_duration(value) => "one hour (1h)"
+    "--lag" | "--patience" if overflow.is_huge_duration(value) => "30 days (30d)"
+    else => return e
+  }
+
+  cli.invalid("follow", "{e.name}: the limit is {limit}")
+}
 
 data BadInput { message: Text }
 
@@ -48,7 +68,7 @@ fn read_plan(options: Options) -> Plan {
     any edits.parse(_) returned parsed { parsed == result.edits }
   }
 
-  reader_count = Size.of(options.readers) else fail BadInput { message: "--readers is too large" }
+  reader_count = options.readers
   Options { delay, loss, repeats, lag, retention, seed, .. } = options
   faults = Faults { delay, loss, repeats, lag, omissions: options.omit }
   Plan {
@@ -97,7 +117,7 @@ fn main() -> u8 {
   // No run begins with a time or an option that's past its limit.
   claim before report.play(given) { is_within_limits(given) }
 
-  options = cli.read<Options>("follow") catch e { return cli.report(e) }
+  options = cli.read<Options>("follow") catch e { return cli.report(with_limit_named(e)) }
   plan = read_plan(options) catch e {
     return io.report(2, "follow: {system.unquoted_line(e.message)}")
   }

@@ -234,3 +234,46 @@ test "an option is refused just when it's past its limit, which is named" (past:
     }
   })
 }
+
+test "a value that's wrong in another way isn't said to be past the limit" with scenarios {
+  with_tool(() => {
+    (option, message) = each(
+      ("--readers 0", "--readers must be at least 1"),
+      ("--readers -99999999999999999999", "--readers is out of range"),
+      ("--delay soon", "--delay has to be a length of time"),
+      ("--lag=-99999999999d", "--lag has to be a length of time"),
+    )
+    expect run_command("edits script {option}").stderr.starts_with("follow: {message}")
+  })
+}
+
+test "options at their limits are allowed, and --help gives the limits" with scenarios {
+  with_tool(() => {
+    write_file("one", "1s Ant\n")
+    perfect = "--delay 0s --loss 0 --repeats 0 --lag 0s --omit 0"
+    expect run_command("one empty {perfect} --readers 1000 --patience 30d --retention 365d")
+      == CommandResult {
+        exit_code: 0,
+        stdout: """
+            1.000s  r1 begins all
+            1.500s  the readers have caught up:
+
+             log  titles  applied  status
+          @  all  ..          1/1  read by r1
+
+          1 edit: 1 applied, 0 lost in gaps, 0 unread
+
+          """,
+      }
+
+    help = run_command("--help").stdout.lines().map(line => "{line}")
+    for (option, limit) in [
+      ("--readers", "1,000"),
+      ("--delay", "1h"),
+      ("--lag", "30d"),
+      ("--patience", "30d"),
+    ] {
+      expect help.any(line => line.contains(option) and line.contains("(at most {limit})"))
+    }
+  })
+}

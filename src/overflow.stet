@@ -2,6 +2,10 @@
 // so that it can be refused for being past its limit.
 import time
 
+pub fn is_huge_int(word: Str) -> Bool {
+  word.to_int() is none and with_small_numbers(word).to_int() == 1
+}
+
 pub fn is_huge_duration(word: Str) -> Bool {
   time.parse_duration(word) is none
     and time.parse_duration(with_small_numbers(word)) is some(small)
@@ -12,6 +16,13 @@ pub fn is_huge_duration(word: Str) -> Bool {
 fn with_small_numbers(word: Str) -> Text {
   runs = word.char_list().chunks_by(char => char.is_digit())
   runs.map(run => if run[0].is_digit() { "1" } else { run.map(char => "{char}").join("") }).join("")
+}
+
+test is_huge_int {
+  "9223372036854775808"  => true
+  "9223372036854775807"  => false
+  "-9223372036854775809" => false
+  "1.5"                  => false
 }
 
 test is_huge_duration {
