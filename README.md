@@ -42,7 +42,8 @@ may be 1,000 at most, `--delay` one hour, and `--lag` and `--patience` 30 days e
 gives the same run.
 
 The exit code is 0 if the readers caught up with every edit applied, 1 if there was a gap or they got
-stuck, 2 for bad input, 3 if the output couldn't be written, and 141 if its pipe was closed.
+stuck, 2 for bad input, 3 if a run's output couldn't be written, and 141 if the output's pipe was
+closed. `--help` exits with 0, or with 101 if it couldn't be written.
 
 ## The two files
 Each line begins with a time, such as `200ms`, `1.5s` or `2m`. Times count from the start of the run,

@@ -41,6 +41,8 @@ expect_text err 'no such file or folder'
 if [ -w /dev/full ]; then
   expect_exit 3 sh -c '"$PROGRAM" edits script > /dev/full'
   expect_text err 'the output is incomplete'
+  expect_exit 101 sh -c '"$PROGRAM" --help > /dev/full'
+  expect_text err "couldn't write its standard output"
 fi
 
 expect_exit 0 "$PROGRAM" --help
