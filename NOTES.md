@@ -1,16 +1,6 @@
 # Notes
 
 ## Open questions about the spec
-- **May an edit be applied twice after a crash?** The spec only asks for order, but a replay would
-  take a page back to an older edit. So readers save edits and their position in one step, in one
-  store, and nothing is replayed. That store and the feed never crash. Only readers do.
-- **Does a page carry on after a gap?** Yes. The gap is reported, and the page's later edits are
-  applied, still in order. Stopping would only let more edits expire.
-- **What if a parent has expired altogether, and is no longer listed?** It still isn't assumed
-  finished. A reader asks for it by name, and finishes it like any other log, with a gap.
-- **Is an edit "unread" while it's on its way to the store?** The picture says so. An edit that a
-  reader fetched in time is still applied, so a `show` in between can call it "expired unread" in a
-  run that ends with no gap. The alternative is to leave edits that are in flight out of that note.
 - **Should the limits also apply together?** Each is allowed whatever the others are, so some runs
   within them are still too large. `--readers 1000 --delay 1h` needs over 17 GB, and 1,000 readers
   would take about two days to reach an edit at `30d`. The alternatives are a limit on readers and
@@ -35,13 +25,21 @@
    being at its limit.
 
 ## Other rules
+- Nothing is replayed after a crash, since readers save edits and their position in one step. The
+  store and the feed never crash. Only readers do.
+- A page carries on after a gap. Its later edits are applied, still in order.
+- A parent that has expired and left the listings isn't assumed finished. A reader asks for it by
+  name, and finishes it like any other log, with a gap for any edits that it lost.
+- There's no limit on logs or edits, or on `--retention` or `--batch`.
 - Titles are compared byte by byte, so `Zebra` comes before `ant`. A title that equals a split's
   boundary goes to the second log. A boundary's words are joined by single spaces.
 - Edits with the same time are made in the file's order, and before any script line with that time.
 - A time in a file is rounded down to the microsecond before it's compared with the limit.
 - An edit expires when it's exactly as old as the retention.
-- A gap is reported by the reader that reaches it. Until then, its edits show as "expired unread".
-  The summary counts and lists the gaps that no reader reached too, after the others.
+- A drawing counts an expired edit as "expired unread" until it's saved, even if a copy is on its way
+  to the store. The summary has the last word.
+- A gap is reported by the reader that reaches it. The summary counts and lists the gaps that no
+  reader reached too, after the others.
 - A closed log drops out of the listings once it has been closed for as long as the retention.
 - Hiding a log doesn't make a reader forget it, and a log that's started needs no listing.
 - Restarting a running reader wipes its memory. It resumes any logs that nobody has taken from it.
