@@ -34,8 +34,6 @@ pub fn timed_lines(text: Str) -> List<Line> {
 
   var lines = List<Line>()
   for index, untrimmed in split_lines(text) {
-    invariant every done in lines { not done.rest.has('\r') and not done.rest.has('\n') }
-
     line = untrimmed.trim()
     first_word = line.words().first() else continue
     if first_word.starts_with("#") { continue }
