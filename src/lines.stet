@@ -4,8 +4,8 @@ import time
 import ./overflow
 
 // A run takes longer the more time it simulates, even if nothing happens.
-pub const thirty_days = 720h
-pub type Time = Duration where 0s <= it <= thirty_days
+const max_time = 24h * 30
+pub type Time = Duration where 0s <= it <= max_time
 
 pub data Line { number: Int, at: Time, rest: Str }
 pub data BadLine { number: Int, problem: Text }
@@ -60,8 +60,7 @@ fn split_lines(text: Str) -> List<Str> {
 fn parse_time(word: Str) -> Time? { Time.of(try time.parse_duration(word)) }
 
 fn problem_with_time(word: Str) -> Text {
-  if (time.parse_duration(word) is some(at) and at > thirty_days)
-      or overflow.is_huge_duration(word) {
+  if (time.parse_duration(word) is some(at) and at > max_time) or overflow.is_huge_duration(word) {
     "{word} is past the limit of 30 days (30d). Times count from the start of the run"
   } else {
     "expected a time such as 1.5s, but found {word}"
