@@ -1,28 +1,31 @@
 # Notes
 
 ## Open questions about the spec
-- **Should the limits also apply together?** Each is allowed whatever the others are, so some runs
-  within them are still too large. `--readers 1000 --delay 1h` needs over 17 GB, and 1,000 readers
-  would take about two days to reach an edit at `30d`. The alternatives are a limit on readers and
-  time together, or to send only what has changed in a roster.
+None.
 
 ## Rules that must always hold
 1. A page's edits are applied in the order in which they were made, and none is applied twice.
 2. A log isn't started until all of its parents are finished. A merged log waits for both.
-3. A log is finished only when it's closed and has been read to its end. Being absent from a
-   listing never finishes it.
-4. No edit goes missing silently. Each one that the readers pass is either applied or reported in one
-   gap, never both, and a gap holds only edits that had expired. When a run ends, every edit that
-   has expired and wasn't applied is in a gap, even if no reader got to it.
-5. A saved position never goes back, and a reader that has lost a log can't save to it.
+3. A log is finished only when it's closed, its position is at its end and it isn't under repair.
+   Being absent from a listing never finishes it.
+4. No edit goes missing silently. Each one that the readers pass is just one of applied, skipped or
+   reported in one gap. It's skipped only if its page's copy is that edit or a later one, and a gap
+   holds only edits that had expired. When a run ends, every edit that has expired and wasn't applied
+   or skipped is in a gap, even if no reader got to it.
+5. A saved position never goes back, and a reader that has lost a log can't save a batch or a fetch
+   to it.
 6. While a reader is running and can be reached, the work gets done: a crashed reader's logs are
    inherited, and the ready logs are shared evenly, each to exactly one live reader.
 7. The report is true. Exit code 0 means that every edit was applied, a gap names just the pages that
-   lost an edit in it, and a waiting log is shown with just what's blocking it.
+   lost an edit in it, just the stale pages are called stale, and a waiting log is shown with just
+   what's blocking it.
 8. Each line of either file that isn't blank or a comment is used as a line of its own, or the file
    is refused.
 9. A time or an option past its limit is refused before anything runs, and nothing is refused for
    being at its limit.
+10. With `--repair`, no page is stale once the readers have caught up, whatever was lost, delayed or
+    repeated, and whoever crashed.
+11. A page's copy never goes back to an older edit.
 
 ## Other rules
 - Nothing is replayed after a crash, since readers save edits and their position in one step. The
@@ -30,7 +33,8 @@
 - A page carries on after a gap. Its later edits are applied, still in order.
 - A parent that has expired and left the listings isn't assumed finished. A reader asks for it by
   name, and finishes it like any other log, with a gap for any edits that it lost.
-- There's no limit on logs or edits, or on `--retention` or `--batch`.
+- There's no limit on logs or edits, or on `--retention` or `--batch`. Each limit stands alone, so a
+  run within all of them may still be too large.
 - Titles are compared byte by byte, so `Zebra` comes before `ant`. A title that equals a split's
   boundary goes to the second log. A boundary's words are joined by single spaces.
 - Edits with the same time are made in the file's order, and before any script line with that time.
@@ -40,10 +44,18 @@
   to the store. The summary has the last word.
 - A gap is reported by the reader that reaches it. The summary counts and lists the gaps that no
   reader reached too, after the others.
+- A fetch is saved only in the repair that asked for it, so a late one can't end a later repair.
+- A repair doesn't finish a closed log. The next read does, as usual.
+- Until a repair ends, the edits that it would jump over aren't skipped. If the run is stuck there,
+  they're unread, or in a gap if they've expired.
+- An edit that a fetch has refreshed is still in a gap if it expires before it's read or jumped over.
+- `pause fetches` drops the fetches that reach the encyclopedia. An answer that's already on its way
+  still arrives, and may be saved.
 - A closed log drops out of the listings once it has been closed for as long as the retention.
 - Hiding a log doesn't make a reader forget it, and a log that's started needs no listing.
 - Restarting a running reader wipes its memory. It resumes any logs that nobody has taken from it.
 - A log's name can't be used again. A mistake in either file is refused before the run begins.
 - After the last line of both files, the run goes on until the readers catch up. It's called stuck if
-  no log is discovered, started, read further or finished for `--patience`, plus `--lag` and twice the
-  time that a lease lasts. So a very lossy run may be called stuck, though it could still finish.
+  no log is discovered, started, read further or finished, and no fetch is saved, for `--patience`,
+  plus `--lag` and twice the time that a lease lasts. So a very lossy run may be called stuck, though
+  it could still finish.
