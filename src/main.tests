@@ -277,3 +277,45 @@ test "options at their limits are allowed, and --help gives the limits" with sce
     }
   })
 }
+
+// Runs the command on a perfect network.
+fn expect_run(edit_lines: Str, script_lines: Str, options: Str, exit_code: u8, stdout: Str) {
+  with_tool(() => {
+    write_file("edits", edit_lines)
+    write_file("script", script_lines)
+    perfect = "--delay 0s --loss 0 --repeats 0 --lag 0s --omit 0"
+    expect run_command("edits script {perfect} {options}") == CommandResult { exit_code, stdout }
+  })
+}
+
+test "fetches may be paused twice, and without --repair" with scenarios {
+  expect_run(
+    edit_lines: "1s Ant\n3s Bee\n",
+    script_lines: """
+      2.2s crash r1
+      10.2s restart r1
+      11.2s pause fetches
+      11.2s pause fetches
+      12.2s resume fetches
+      """,
+    options: "--readers 1 --retention 5s",
+    exit_code: 1,
+    stdout: """
+        1.500s  r1 begins all
+        2.200s  r1 crashes
+       10.200s  r1 restarts
+       10.500s  r1 reports a GAP in all: 1 edit expired unread, from position 1
+       11.200s  fetches are paused
+       11.200s  fetches are paused
+       12.200s  fetches are resumed
+       12.200s  the readers have caught up:
+
+         log  titles  applied  status
+      @  all  ..          1/2  read by r1; 1 lost in a gap
+
+      2 edits: 1 applied, 1 lost in gaps, 0 unread
+      gap in all: 1 edit expired unread, from position 1, to Bee
+
+      """,
+  )
+}

@@ -17,6 +17,7 @@ pub type Network {
   pub readonly faults: Faults,
   pub readonly disconnected: Set<ReaderId> = Set(),
   pub readonly hidden: Set<LogId> = Set(),
+  pub readonly are_fetches_paused: Bool = false,
   rng: random.Rng,
 }
 
@@ -28,6 +29,8 @@ pub fn Network.disconnect(edit self, reader: ReaderId) { _ = @disconnected.add(r
 pub fn Network.reconnect(edit self, reader: ReaderId) { _ = @disconnected.swap_remove(reader) }
 pub fn Network.hide(edit self, log: LogId) { _ = @hidden.add(log) }
 pub fn Network.unhide(edit self, log: LogId) { _ = @hidden.swap_remove(log) }
+pub fn Network.pause_fetches(edit self) { @are_fetches_paused = true }
+pub fn Network.resume_fetches(edit self) { @are_fetches_paused = false }
 
 // How long each copy of a message to or from this reader takes, quickest first. A lost one has
 // none.

@@ -63,6 +63,8 @@ fn Narrator.tell_action(edit self, action: Action) {
     :restart(id) => "{reader_name(id)} restarts"
     :disconnect(id) => "{reader_name(id)} is disconnected"
     :reconnect(id) => "{reader_name(id)} is reconnected"
+    :pause_fetches => "fetches are paused"
+    :resume_fetches => "fetches are resumed"
     :show => return @show("the logs so far:")
   }
 

@@ -12,6 +12,8 @@ pub type Action =
   | restart(ReaderId)
   | disconnect(ReaderId)  // It keeps running, but its messages are lost, in both directions.
   | reconnect(ReaderId)
+  | pause_fetches
+  | resume_fetches
   | show
 
 pub data Step { at: lines.Time, action: Action }
@@ -56,6 +58,8 @@ fn Parser.action(edit self, line: Line) -> Action {
     ["restart", name] => :restart(@reader(line, name))
     ["disconnect", name] => :disconnect(@reader(line, name))
     ["reconnect", name] => :reconnect(@reader(line, name))
+    ["pause", "fetches"] => :pause_fetches
+    ["resume", "fetches"] => :resume_fetches
     ["show"] => :show
     else => fail line.error(usage(words.first() else ""))
   }
@@ -64,7 +68,7 @@ fn Parser.action(edit self, line: Line) -> Action {
 table usage(first_word: Str) -> Str {
   "split" => "expected split LOG at TITLE into LOG LOG"
   "merge" => "expected merge LOG LOG into LOG"
-  else    => "expected split, merge, show, hide or unhide LOG, or crash, restart, disconnect or reconnect READER"
+  else    => "expected split, merge, show, hide or unhide LOG, or crash, restart, disconnect or reconnect READER, or pause or resume fetches"
 }
 
 fn Parser.log(self, line: Line, name: Str) -> LogId {

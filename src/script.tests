@@ -10,6 +10,8 @@ test "every kind of line" {
       6s unhide late
       6s restart r1
       7s reconnect r2
+      8s pause fetches
+      9s resume fetches
       """,
     reader_count: 2,
   )
@@ -25,6 +27,8 @@ test "every kind of line" {
     :unhide(2),
     :restart(0),
     :reconnect(1),
+    :pause_fetches,
+    :resume_fetches,
   ]
 }
 
@@ -49,4 +53,9 @@ test problem_with {
   "crash r3"                => "expected a reader from r1 to r2, but found r3"
   "crash r0"                => "expected a reader from r1 to r2, but found r0"
   "crash r2"                => "accepted"
+}
+
+test "only fetches can be paused or resumed" {
+  line = each("pause", "pause r1", "resume reads", "resume fetches now")
+  expect problem_with(line).ends_with(", or pause or resume fetches")
 }

@@ -121,6 +121,8 @@ pub fn Simulation.perform(edit self, action: Action) {
     :restart(id) => @cluster.restart(id)
     :disconnect(id) => @network.disconnect(id)
     :reconnect(id) => @network.reconnect(id)
+    :pause_fetches => @network.pause_fetches()
+    :resume_fetches => @network.resume_fetches()
     :show => {}
   }
 }
