@@ -23,7 +23,8 @@ pub data Batch {
   from: Size,
   start: Size,
   edits: List<Edit>,
-  is_last: Bool,  // The log is closed, and has nothing after these edits.
+  is_last: Bool,   // The log is closed, and has nothing after these edits.
+  log_size: Size,  // Where the log ended when this was read.
 }
 
 pub fn Batch.end(self) -> Size { @start + @edits.size }
@@ -253,7 +254,7 @@ pub fn Feed.read(self, log: LogId, from: Size, max_edits: Int) -> Batch {
   start = @first_kept(log, from)
   end = start + min(max_edits, edits.size - start)
   is_last = @logs[log].is_closed() and end == edits.size
-  Batch { log, from, start, edits: copy edits[start..end], is_last }
+  Batch { log, from, start, edits: copy edits[start..end], is_last, log_size: edits.size }
 }
 
 // A log is retired once it has been closed for so long that all of its edits have expired.

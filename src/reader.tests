@@ -7,7 +7,7 @@ fn roster(at: Duration, take leases: List<(LogId, Lease)>) -> Reply {
 }
 
 fn empty_batch(from: Size, start: Size, is_last: Bool = false) -> Batch {
-  Batch { log: 0, from, start, edits: [], is_last }
+  Batch { log: 0, from, start, edits: [], is_last, log_size: start }
 }
 
 test "a reader starts, claims and reads a log, and asks again at each tick" {

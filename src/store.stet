@@ -1,5 +1,6 @@
 // What the readers share, and what outlives them: a lease and a position for each log that has been
 // started, and the edits that they've applied. It knows nothing of ancestry, or of fair shares.
+import ./encyclopedia { Pages }
 import ./feed { Batch, Edit, LogId }
 
 pub type ReaderId = Size
@@ -7,17 +8,34 @@ pub type ReaderId = Size
 pub data Lease {
   owner: ReaderId? = none,
   term: Size = 0,      // Counts the changes of owner, so that only one of two rival claims wins.
-  position: Size = 0,  // The edits before this one have been applied, or reported in a gap.
+  position: Size = 0,  // The edits before this one have been applied, skipped or reported in a gap.
   is_finished: Bool = false,
+  repair: Repair? = none,
+  fetch_count: Size = 0,  // Counts the saved fetches, over all of the log's repairs.
 }
+
+// How far a repair has got. No two repairs of a log have the same `up_to`.
+pub data Repair {
+  up_to: Size,          // Where the position jumps to at the end.
+  after: Text? = none,  // The last title that has been fetched and saved.
+}
+
+// Some pages, and the state of the repair that asked for them.
+pub data Fetch { log: LogId, repair: Repair, pages: Pages }
 
 // Whether this is a later state of a log's lease than `other`. None of these fields goes back.
 pub fn Lease.is_newer_than(self, other: Lease) -> Bool {
-  @term > other.term or @position > other.position or (@is_finished and not other.is_finished)
+  @term > other.term
+    or @position > other.position
+    or @fetch_count > other.fetch_count
+    or (@is_finished and not other.is_finished)
 }
 
 // The edits at the positions `from..to` of a log, which expired unread.
 pub data Gap { log: LogId, from: Size, to: Size }
+
+// The edit at this position of a log, which wasn't applied since its page's copy had got that far.
+pub data Skip { log: LogId, at: Size }
 
 // What a reader is told when it checks in. Its times are the store's, so clocks needn't agree.
 pub data Roster {
@@ -27,19 +45,34 @@ pub data Roster {
 }
 
 pub type Store {
+  pub readonly repairs_gaps: Bool,
   pub readonly leases: Map<LogId, Lease> = Map(),
   pub readonly last_heard: Map<ReaderId, Duration> = Map(),
   pub readonly applied: List<Edit> = [],
   pub readonly gaps: List<Gap> = [],
+  pub readonly refreshed: List<Edit> = [],
+  pub readonly skipped: List<Skip> = [],
+  // The number of the edit that's each page's copy. Only repairs need these, so only they keep
+  // them.
+  pub readonly copies: Map<Text, Size> = Map(),
 }
 
-pub fn Store.new() -> Store { Store {} }
+pub fn Store.new(repairs_gaps: Bool = false) -> Store { Store { repairs_gaps } }
 
 pub fn Store.is_finished(self, log: LogId) -> Bool {
   @leases.get(log) is some(lease) and lease.is_finished
 }
 
 pub fn Store.position(self, log: LogId) -> Size { @leases.get(log)?.position else 0 }
+
+pub fn Store.is_under_repair(self, log: LogId) -> Bool {
+  @leases.get(log) is some(lease) and lease.repair is not none
+}
+
+// Whether the copy of this edit's page is that edit or a later one.
+pub fn Store.has_copy(self, made: Edit) -> Bool {
+  @copies.get(made.page) is some(number) and number >= made.number
+}
 
 pub fn Store.roster(self, now: Duration) -> Roster {
   Roster { taken_at: now, leases: @leases, last_heard: @last_heard }
@@ -75,11 +108,15 @@ pub fn Store.claim_lease(edit self, reader: ReaderId, log: LogId, term: Size) {
 // Only a log's owner may save, and only from where the last save ended.
 pub fn Store.accepts(self, reader: ReaderId, batch: Batch) -> Bool {
   lease = @leases.get(batch.log) else return false
-  lease.owner == reader and not lease.is_finished and lease.position == batch.from
+  lease.owner == reader
+    and not lease.is_finished
+    and lease.repair is none
+    and lease.position == batch.from
 }
 
 // Applies the edits, reports any gap before them and moves the position, all in one step. So no
-// crash can fall between applying an edit and saving the position after it.
+// crash can fall between applying an edit and saving the position after it, or between a gap and
+// the start of its repair.
 pub fn Store.save(edit self, reader: ReaderId, batch: Batch) {
   // A reader that has lost the log changes nothing.
   claim if (old @leases).get(batch.log)?.owner != reader { identical(self, old self) }
@@ -90,14 +127,63 @@ pub fn Store.save(edit self, reader: ReaderId, batch: Batch) {
   }
 
   if not @accepts(reader, batch) { return }
-  if batch.from < batch.start {
+  has_gap = batch.from < batch.start
+  if has_gap {
     @gaps.push(Gap { log: batch.log, from: batch.from, to: batch.start })
   }
 
-  @applied.extend(batch.edits)
+  @apply_or_skip(batch)
+
   edit lease = @leases[batch.log]
   lease.position = batch.end()
-  lease.is_finished = batch.is_last
+  if has_gap and @repairs_gaps {
+    lease.repair = Repair { up_to: batch.log_size }
+  } else {
+    lease.is_finished = batch.is_last
+  }
+}
+
+fn Store.apply_or_skip(edit self, batch: Batch) {
+  for index, made in batch.edits {
+    if @has_copy(made) {
+      @skipped.push(Skip { log: batch.log, at: batch.start + index })
+    } else {
+      @applied.push(made)
+      if @repairs_gaps { @copies[made.page] = made.number }
+    }
+  }
+}
+
+// Only a log's owner may save a fetch, and only the next one of the repair that's under way. One
+// that's left over from an earlier repair may be older than the edits that this one will jump over.
+pub fn Store.accepts_fetch(self, reader: ReaderId, fetch: Fetch) -> Bool {
+  lease = @leases.get(fetch.log) else return false
+  lease.owner == reader and lease.repair == fetch.repair
+}
+
+// Refreshes the pages and moves the repair on, in one step. The last fetch ends the repair.
+pub fn Store.save_fetch(edit self, reader: ReaderId, fetch: Fetch) {
+  if not @accepts_fetch(reader, fetch) { return }
+  @refresh(fetch.pages.edits)
+
+  edit lease = @leases[fetch.log]
+  lease.fetch_count += 1
+  up_to = fetch.repair.up_to
+  if fetch.pages.more_after is some(title) {
+    lease.repair = Repair { up_to, after: title }
+  } else {
+    for at in lease.position..up_to { @skipped.push(Skip { log: fetch.log, at }) }
+    lease.position = up_to
+    lease.repair = none
+  }
+}
+
+fn Store.refresh(edit self, edits: [Edit]) {
+  for made in edits {
+    if @has_copy(made) { continue }
+    @refreshed.push(made)
+    @copies[made.page] = made.number
+  }
 }
 
 pub spec fn Store.is_same_progress_as(self, before: Store) -> Bool {
