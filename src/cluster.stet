@@ -1,11 +1,12 @@
 // The feed, the store, the readers and the messages between them, with a method for each thing that
 // can happen. The caller chooses the order, and may deliver a message late, often or never.
-import ./feed { Feed, LogId }
+import ./encyclopedia { Encyclopedia }
+import ./feed { Edit, Feed, LogId }
 import ./messages { Reply, Request }
 import ./promises
 import ./reader { Reader }
 import ./soundness
-import ./store { Gap, ReaderId, Store }
+import ./store { Fetch, Gap, ReaderId, Store }
 
 pub type Count = Int where it >= 1
 
@@ -14,6 +15,7 @@ pub data Config {
   batch_size: Count,
   retention: Duration,
   lease_time: Duration,
+  repairs_gaps: Bool = false,
 }
 
 // Messages are numbered in the order that they were sent.
@@ -26,6 +28,7 @@ pub type Body = request(Request) | reply(Reply)
 pub type Cluster {
   pub readonly config: Config,
   pub readonly feed: Feed,
+  pub readonly encyclopedia: Encyclopedia,  // Only repairs need it, so it's empty without them.
   pub readonly store: Store,
   pub readonly readers: List<Reader?>,  // A reader that has crashed is none.
   pub readonly in_flight: Map<MessageId, Message> = Map(),
@@ -62,13 +65,22 @@ pub fn Cluster.new(config: Config) -> Cluster {
   Cluster {
     config,
     feed: Feed.new(config.retention),
-    store: Store.new(),
+    encyclopedia: Encyclopedia.new(),
+    store: Store.new(config.repairs_gaps),
     readers: List<Reader?>.filled_by(config.reader_count, id => Reader(id, config.lease_time)),
   }
 }
 
 pub fn Cluster.advance(edit self, to: Duration) { @feed.advance(to) }
-pub fn Cluster.publish(edit self, page: Str, summary: Str) { @feed.publish(page, summary) }
+
+pub fn Cluster.publish(edit self, page: Str, summary: Str) {
+  if @store.repairs_gaps {
+    @encyclopedia.record(Edit { number: @feed.edit_count, at: @feed.now, page, summary })
+  }
+
+  @feed.publish(page, summary)
+}
+
 pub fn Cluster.split(edit self, parent: LogId, boundary: Str) { @feed.split(parent, boundary) }
 pub fn Cluster.merge(edit self, one: LogId, other: LogId) { @feed.merge(one, other) }
 
@@ -112,6 +124,10 @@ fn Cluster.serve(edit self, from: ReaderId, request: Request, left_out: Set<LogI
     :read_log(log, position) => {
       @send(from, :reply(:batch(@feed.read(log, position, @config.batch_size))))
     }
+    :fetch(log, repair) => {
+      pages = @encyclopedia.fetch(@feed.logs[log].titles, repair.after, @config.batch_size)
+      @send(from, :reply(:fetched(Fetch { log, repair, pages })))
+    }
     :check_in => {
       @store.check_in(from, @feed.now)
       proof soundness.passed_count_moves(before, @store, 0, @feed.logs.size)
@@ -130,6 +146,10 @@ fn Cluster.serve(edit self, from: ReaderId, request: Request, left_out: Set<LogI
       @store.save(from, batch)
       proof soundness.passed_count_moves(before, @store, batch.log, @feed.logs.size)
       @send_lease(from, batch.log)
+    }
+    :save_fetch(fetch) => {
+      @store.save_fetch(from, fetch)
+      @send_lease(from, fetch.log)
     }
   }
 }
@@ -151,17 +171,20 @@ fn Cluster.send(edit self, reader: ReaderId, take body: Body) {
   @sent_count += 1
 }
 
-// Whether every log has been read to its end, and every closed one is finished.
+// Whether every log has been read to its end, none is under repair, and every closed one is
+// finished.
 pub fn Cluster.is_caught_up(self) -> Bool {
   claim result == every id, log in @feed.logs {
     @store.leases.has(id)
       and @store.position(id) == log.edits.size
       and @store.is_finished(id) == log.is_closed()
+      and not @store.is_under_repair(id)
   }
 
   for id, log in @feed.logs {
     lease = @store.leases.get(id) else return false
     if lease.position < log.edits.size or lease.is_finished != log.is_closed() { return false }
+    if lease.repair is not none { return false }
   }
 
   true

@@ -43,20 +43,25 @@ test "the rules hold under any faults, and once those stop, the readers catch up
 ) {
   var rng = random.new(seed)
   retention = [3s, 15s, 1h][rng.below(3)]
-  var cluster = Cluster(Config { reader_count: 3, batch_size: 2, retention, lease_time: 3s })
+  repairs_gaps = each(false, true)
+  var cluster =
+    Cluster(Config { reader_count: 3, batch_size: 2, retention, lease_time: 3s, repairs_gaps })
   for _ in 0..100 {
-    before = cluster.store.leases
+    before = cluster.store
     for _ in 0..15 { cluster.take_random_step(edit rng) }
     audit.expect_rules_hold(cluster)
-    expect before.all((log, lease) => lease.position <= cluster.store.leases[log].position)
+    expect before.leases.all((log, lease) => lease.position <= cluster.store.leases[log].position)
+    expect before.copies.all((page, number) => number <= cluster.store.copies[page])
+    if repairs_gaps and cluster.is_caught_up() { audit.expect_no_page_is_stale(cluster) }
   }
 
   cluster.restart(0)
   for _ in 0..10 + 4 * cluster.feed.logs.size { cluster.take_calm_round() }
   audit.expect_rules_hold(cluster)
   expect cluster.store.applied.size + cluster.store.gaps.sum(gap => gap.to - gap.from)
-    == cluster.feed.edit_count
+    == cluster.feed.edit_count - cluster.store.skipped.size
   expect cluster.is_caught_up()
+  if repairs_gaps { audit.expect_no_page_is_stale(cluster) }
 
   running = cluster.readers.filter_map(each_reader => each_reader?.id)
   held =

@@ -1,13 +1,20 @@
-// All that crosses the network. Readers talk to the feed and the store, and never to each other.
+// All that crosses the network. Readers never talk to each other.
 import ./feed { Batch, Listed, LogId }
-import ./store { Lease, Roster }
+import ./store { Fetch, Lease, Repair, Roster }
 
 pub type Request =
   | list(wanted: Set<LogId>)             // To the feed, which answers with a listing.
   | read_log(log: LogId, from: Size)     // To the feed, which answers with a batch.
+  | fetch(LogId, Repair)                 // To the encyclopedia, which answers with some pages.
   | check_in                             // To the store, which answers with its roster.
   | start(LogId)                         // To the store, which doesn't answer.
   | claim_lease(log: LogId, term: Size)  // To the store, which answers with the log's lease.
   | save(Batch)                          // To the store, which answers with the log's lease.
+  | save_fetch(Fetch)                    // To the store, which answers with the log's lease.
 
-pub type Reply = listing(List<Listed>) | batch(Batch) | roster(Roster) | lease(LogId, Lease)
+pub type Reply =
+  | listing(List<Listed>)
+  | batch(Batch)
+  | fetched(Fetch)
+  | roster(Roster)
+  | lease(LogId, Lease)

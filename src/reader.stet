@@ -4,7 +4,7 @@ import ./feed { Batch, LogId }
 import ./knowledge { Knowledge }
 import ./messages { Reply, Request }
 import ./sharing
-import ./store { Lease, ReaderId, Roster }
+import ./store { Fetch, Lease, ReaderId, Roster }
 
 // All of this is lost in a crash, and can be learned again.
 pub type Reader {
@@ -19,11 +19,11 @@ pub fn Reader.new(id: ReaderId, lease_time: Duration) -> Reader {
 }
 
 pub fn Reader.tick(self) -> List<Request> {
-  claim every request in result { request is not :start(_) | :save(_) }
+  claim every request in result { request is not :start(_) | :save(_) | :save_fetch(_) }
 
   var requests: List<Request> = [:check_in, :list(@known.missing_parents())]
   for log, lease in @known.leases {
-    if @holds(lease) { requests.push(:read_log(log, lease.position)) }
+    if @holds(lease) { requests.push(next_request(log, lease)) }
   }
 
   requests
@@ -55,6 +55,7 @@ pub fn Reader.receive(edit self, reply: Reply) -> List<Request> {
       []
     }
     :batch(batch) => if @should_save(batch) { [:save(batch)] } else { [] }
+    :fetched(fetch) => if @should_save_fetch(fetch) { [:save_fetch(fetch)] } else { [] }
     :roster(roster) => @follow_roster(roster)
     :lease(log, lease) => @follow_lease(log, lease)
   }
@@ -64,7 +65,7 @@ pub spec fn says_finished(reply: Reply, log: LogId) -> Bool {
   match reply {
     :roster(roster) => roster.leases.get(log) is some(lease) and lease.is_finished
     :lease(about, lease) => about == log and lease.is_finished
-    :listing(_) | :batch(_) => false
+    :listing(_) | :batch(_) | :fetched(_) => false
   }
 }
 
@@ -75,16 +76,26 @@ pub spec fn says_parents(reply: Reply, log: LogId, parents: [LogId]) -> Bool {
 
 fn Reader.holds(self, lease: Lease) -> Bool { lease.owner == @id and not lease.is_finished }
 
+// A log that's under repair isn't read further.
+fn next_request(log: LogId, lease: Lease) -> Request {
+  if lease.repair is some(repair) { :fetch(log, repair) } else { :read_log(log, lease.position) }
+}
+
 // A batch is worth saving if it's the next in a log of ours, and has edits, a gap or the log's end.
 fn Reader.should_save(self, batch: Batch) -> Bool {
   lease = @known.leases.get(batch.log) else return false
   @holds(lease) and batch.from == lease.position and (batch.end() > batch.from or batch.is_last)
 }
 
-// Reads on without waiting for a tick. Only news does that, or repeated replies would multiply.
+fn Reader.should_save_fetch(self, fetch: Fetch) -> Bool {
+  lease = @known.leases.get(fetch.log) else return false
+  @holds(lease) and lease.repair == fetch.repair
+}
+
+// Goes on without waiting for a tick. Only news does that, or repeated replies would multiply.
 fn Reader.follow_lease(edit self, log: LogId, lease: Lease) -> List<Request> {
   is_news = @known.learn_lease(log, lease)
-  if is_news and @holds(lease) { [:read_log(log, lease.position)] } else { [] }
+  if is_news and @holds(lease) { [next_request(log, lease)] } else { [] }
 }
 
 // Catches up with the store, starts the logs that are ready, and claims this reader's share.

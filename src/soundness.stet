@@ -12,6 +12,7 @@ pub spec fn is_true_request(source: Feed, saved: Store, request: Request) -> Boo
     :start(log) => promises.may_start(source, saved, log)
     :save(batch) => source.is_true_batch(batch)
     :list(_) | :read_log(_, _) | :check_in | :claim_lease(_, _) => true
+    :fetch(_, _) | :save_fetch(_) => true
   }
 }
 
@@ -19,6 +20,7 @@ pub spec fn is_true_reply(source: Feed, saved: Store, reply: Reply) -> Bool {
   match reply {
     :listing(listing) => every entry in listing { source.is_true_entry(entry) }
     :batch(batch) => source.is_true_batch(batch)
+    :fetched(_) => true
     :roster(roster) => every log, lease in roster.leases {
       if lease.is_finished { saved.is_finished(log) }
     }
