@@ -1,6 +1,6 @@
 // What the readers did, as seen from the store.
 import ./feed { LogId }
-import ./store { Gap, Lease, ReaderId, Store }
+import ./store { Gap, Lease, ReaderId, Skip, Store }
 
 pub data Event { at: Duration, reader: ReaderId, log: LogId, change: Change }
 
@@ -9,10 +9,20 @@ pub type Change =
   | took_over(from: ReaderId, position: Size)
   | found_gap(Gap)
   | applied(from: Size, to: Size)  // A range of the store's applied edits.
+  | skipped(Skip)  // An edit that was read, and not one that a repair jumped over.
+  | refreshed(from: Size, to: Size)  // A range of the store's refreshed edits.
+  | repaired(position: Size)
   | finished
 
 // The little that has to be kept of the store, to tell later what a request changed for a log.
-pub data Bookmark { log: LogId, lease: Lease, applied_count: Size, gap_count: Size }
+pub data Bookmark {
+  log: LogId,
+  lease: Lease,
+  applied_count: Size,
+  gap_count: Size,
+  skipped_count: Size,
+  refreshed_count: Size,
+}
 
 pub fn Bookmark.new(shared_store: Store, log: LogId) -> Bookmark {
   Bookmark {
@@ -20,6 +30,8 @@ pub fn Bookmark.new(shared_store: Store, log: LogId) -> Bookmark {
     lease: shared_store.leases[log],
     applied_count: shared_store.applied.size,
     gap_count: shared_store.gaps.size,
+    skipped_count: shared_store.skipped.size,
+    refreshed_count: shared_store.refreshed.size,
   }
 }
 
@@ -31,10 +43,32 @@ pub fn Bookmark.changes_in(self, later: Store) -> List<Change> {
   }
 
   for gap in later.gaps[@gap_count..] { changes.push(:found_gap(gap)) }
-  if later.applied.size > @applied_count {
-    changes.push(:applied(@applied_count, later.applied.size))
+  if later.refreshed.size > @refreshed_count {
+    changes.push(:refreshed(@refreshed_count, later.refreshed.size))
+  }
+
+  if @lease.repair is not none and lease.repair is none {
+    changes.push(:repaired(lease.position))
+  } else {
+    @add_edits_read(later, edit changes)
   }
 
   if lease.is_finished and not @lease.is_finished { changes.push(:finished) }
   changes
+}
+
+// The edits of a batch, in the log's order: runs of applied ones, with any skipped ones between.
+fn Bookmark.add_edits_read(self, later: Store, edit changes: List<Change>) {
+  skips = later.skipped[@skipped_count..]
+  var from = @applied_count
+  var position = later.position(@log) - skips.size - (later.applied.size - from)
+  for skip in skips {
+    to = from + skip.at - position
+    if from < to { changes.push(:applied(from, to)) }
+    changes.push(:skipped(skip))
+    from = to
+    position = skip.at + 1
+  }
+
+  if from < later.applied.size { changes.push(:applied(from, later.applied.size)) }
 }

@@ -90,6 +90,17 @@ fn Narrator.tell_event(edit self, event: Event) {
         )
       }
     }
+    :skipped(skip) => if @lists_edits {
+      made = describe_edit(@run.cluster.feed.logs[skip.log].edits[skip.at])
+      @say(event.at, "{who} skips from {log}: {made}")
+    }
+    :refreshed(from, to) => if @lists_edits {
+      for index in from..to {
+        made = describe_edit(@run.cluster.store.refreshed[index])
+        @say(event.at, "{who} refreshes in {log}: {made}")
+      }
+    }
+    :repaired(position) => @say(event.at, "{who} repairs {log} up to position {position}")
     :finished => @say(event.at, "{who} finishes {log}")
   }
 }

@@ -16,6 +16,7 @@ pub data Settings {
   retention: Duration,
   faults: Faults,
   seed: Int,
+  repairs_gaps: Bool = false,
 }
 
 // A lease has to outlast several round trips, or live readers would keep taking each other's logs.
@@ -50,8 +51,15 @@ pub type Simulation {
 pub fn Simulation.new(settings: Settings, take planned: List<PlannedEdit>) -> Simulation {
   claim result.planned == old planned
 
-  Settings { reader_count, batch_size, retention, faults, seed } = settings
-  config = Config { reader_count, batch_size, retention, lease_time: lease_time(faults) }
+  Settings { reader_count, batch_size, retention, faults, seed, repairs_gaps } = settings
+  config = Config {
+    reader_count,
+    batch_size,
+    retention,
+    lease_time: lease_time(faults),
+    repairs_gaps,
+  }
+
   var run = Simulation { cluster: Cluster(config), network: Network(faults, seed), planned }
   run.schedule_next_edit()
   for id in 0..reader_count {
@@ -99,11 +107,11 @@ pub fn Simulation.is_caught_up(self) -> Bool {
   @cluster.feed.edit_count == @planned.size and @cluster.is_caught_up()
 }
 
-// Rises whenever a log is discovered, started, read further or finished.
+// Rises whenever a log is discovered, started, read further or finished, or a fetch is saved.
 fn Simulation.progress(self) -> Int {
   var total = @cluster.readers.sum(running => running?.known.parents.size else 0)
   for _, lease in @cluster.store.leases {
-    total += 1 + lease.position + if lease.is_finished { 1 } else { 0 }
+    total += 1 + lease.position + lease.fetch_count + if lease.is_finished { 1 } else { 0 }
   }
 
   total
@@ -156,6 +164,7 @@ fn Simulation.deliver(edit self, id: MessageId) {
   message = @cluster.in_flight[id]
   reader = message.reader
   if @network.disconnected.has(reader) { return }
+  if @network.are_fetches_paused and message.body is :request(:fetch(_, _)) { return }
 
   left_out = if message.body is :request(:list(_)) {
     @network.left_out(@cluster.feed)
@@ -176,6 +185,7 @@ fn lease_at_stake(body: Body) -> LogId? {
   match body {
     :request(:claim_lease(log, _)) => log
     :request(:save(batch)) => batch.log
+    :request(:save_fetch(fetch)) => fetch.log
     else => none
   }
 }

@@ -53,6 +53,22 @@ test "with a short retention, what isn't applied is reported" (seed: u32) {
   expect result.applied.size + result.gaps.sum(gap => gap.to - gap.from) == 60
 }
 
+test "with repairs, a rough network and a short retention leave no page stale" (seed: u32) {
+  settings = Settings { ..calm, reader_count: 3, retention: 6s, faults: rough, seed }
+  result = run(Settings { ..settings, batch_size: 1, repairs_gaps: true }, eventful).cluster
+  expect result.is_caught_up() and not result.store.gaps.is_empty()
+  audit.expect_no_page_is_stale(result)
+}
+
+test "a repair waits while fetches are paused, and the readers haven't caught up meanwhile" {
+  settings = Settings { ..calm, retention: 6s, repairs_gaps: true }
+  outage = "0s pause fetches\n0s crash r1\n0s crash r2\n40s restart r1\n"
+  paused = run(settings, outage)
+  expect paused.cluster.store.position(0) == 60 and not paused.is_caught_up()
+  expect paused.cluster.store.refreshed.is_empty()
+  expect run(settings, outage + "50s resume fetches").is_caught_up()
+}
+
 test "a crashed reader's log is inherited at its saved position" {
   var simulation = run(calm, "10s crash r1")
   handovers = simulation.take_events().filter(event => event.change is not :applied(_, _))
@@ -72,12 +88,14 @@ test "a run that can't go on is given up, and one that can isn't" {
 // has just happened, a run without those needs none.
 test "a run isn't called stuck if a reader is working and nothing is being lost" (seed: u32) {
   var rng = random.new(seed)
+  (repairs_gaps, retention) = each((false, 1h), (true, 0s))
   for delay in [0s, 500ms, 2s, 8s] {
     faults = Faults { delay, lag: 3s * rng.below(2), repeats: rng.below(101) }
     reader_count = 1 + rng.below(5)
     end = (1s + delay) * rng.below(20)
     last_edits = steady_edits()[..3].map(planned => PlannedEdit { ..planned, at: end })
-    var simulation = Simulation(Settings { ..calm, reader_count, faults, seed }, last_edits)
+    settings = Settings { ..calm, reader_count, faults, seed, retention, repairs_gaps }
+    var simulation = Simulation(settings, last_edits)
     simulation.perform(:split(0, "M"))
     simulation.run_to(end)
     simulation.perform([Action.show, :split(2, "T"), :merge(1, 2)][rng.below(3)])
@@ -104,6 +122,13 @@ test "a long backlog isn't called stuck while it's being read" {
   backlog = List.filled(200, PlannedEdit { at: 0s, page: "Ant", summary: "" })
   settings = Settings { ..calm, batch_size: 1, faults: Faults { delay: 200ms } }
   expect catches_up_without_patience(Simulation(settings, backlog))
+}
+
+test "a long repair isn't called stuck while its fetches are being saved" {
+  expired = List.filled_by(200, page => PlannedEdit { at: 0s, page: "{page}", summary: "" })
+  settings = Settings { ..calm, batch_size: 1, faults: Faults { delay: 200ms } }
+  repairing = Settings { ..settings, retention: 0s, repairs_gaps: true }
+  expect catches_up_without_patience(Simulation(repairing, expired))
 }
 
 // With no retention, the ancestors have retired, and are discovered one generation at a time.
