@@ -227,16 +227,27 @@ pub fn Cluster.final_gaps(self) -> List<Gap> {
   gaps
 }
 
-pub data Tally { applied: Int, lost: Int, unread: Int }
+pub data Tally { applied: Int, skipped: Int, lost: Int, unread: Int }
 
 // The counts for a run that ends now. Only an edit that could still be read is `unread`.
 pub fn Cluster.tally(self) -> Tally {
   claim result.applied == @store.applied.size
+  claim result.skipped == @store.skipped.size
   claim result.lost == promises.lost_count(@store) + promises.expired_ahead_count(@feed, @store)
   claim result.unread
     == promises.unread_count(@feed, @store) - promises.expired_ahead_count(@feed, @store)
-  claim result.applied + result.lost + result.unread == @feed.edit_count
+  claim result.applied + result.skipped + result.lost + result.unread == @feed.edit_count
 
   (applied, lost) = (@store.applied.size, @final_gaps().sum(gap => gap.to - gap.from))
-  Tally { applied, lost, unread: @feed.edit_count - applied - lost }
+  skipped = @store.skipped.size
+  Tally { applied, skipped, lost, unread: @feed.edit_count - applied - skipped - lost }
+}
+
+// The pages whose copy isn't their latest edit, in title order.
+pub fn Cluster.stale_pages(self) -> List<Text> {
+  require @store.repairs_gaps
+
+  @encyclopedia.latest.values()
+    .filter(latest => not @store.has_copy(latest))
+    .map(latest => latest.page)
 }

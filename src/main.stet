@@ -16,7 +16,7 @@ data Options {
   edits: cli.File,          // lines such as: 1.5s Moon landing | fix the date (no later than 30d)
   script: cli.File,         // lines such as: 4s split all at M into early late (no later than 30d)
   readers: Readers = 3,     // how many readers there are, named r1, r2 and so on (at most 1,000)
-  batch: Count = 10,        // the most edits that one read returns
+  batch: Count = 10,        // the most edits that one read returns, or pages that one fetch does
   retention: Length = 24h,  // how long the feed keeps an edit
   delay: Delay = 100ms,     // the longest that a message takes (at most 1h)
   loss: Percent = 5,        // the percentage of messages that are lost
@@ -26,7 +26,8 @@ data Options {
   seed: Int = 1,            // chooses the faults
   // after the last line, give up when nothing has moved for this long (at most 30d)
   patience: Wait = 2m,
-  applied: Bool,  // print each edit as it's applied
+  applied: Bool,  // print each edit as it's applied, skipped or refreshed
+  repair: Bool,   // after a gap, fetch the log's pages afresh and jump ahead
 }
 
 type Length = Duration where it >= 0s, "can't be negative"
@@ -72,7 +73,14 @@ fn read_plan(options: Options) -> Plan {
   Options { delay, loss, repeats, lag, retention, seed, .. } = options
   faults = Faults { delay, loss, repeats, lag, omissions: options.omit }
   Plan {
-    settings: Settings { reader_count, batch_size: options.batch, retention, faults, seed },
+    settings: Settings {
+      reader_count,
+      batch_size: options.batch,
+      retention,
+      faults,
+      seed,
+      repairs_gaps: options.repair,
+    },
     edits: read_input(options.edits, text => edits.parse(text)),
     script: read_input(options.script, text => script.parse(text, reader_count)),
     patience: options.patience,
@@ -91,6 +99,7 @@ spec fn has_every_option(plan: Plan, options: Options) -> Bool {
     and faults.lag == options.lag
     and faults.omissions == options.omit
     and plan.settings.seed == options.seed
+    and plan.settings.repairs_gaps == options.repair
     and plan.patience == options.patience
     and plan.lists_edits == options.applied
 }
@@ -127,5 +136,6 @@ fn main() -> u8 {
     return io.report(3, "follow: the output is incomplete: {e}")
   }
 
-  if outcome.is_complete { 0 } else { 1 }
+  if outcome.is_complete { return 0 }
+  if outcome.run.cluster.store.repairs_gaps and outcome.run.is_caught_up() { 4 } else { 1 }
 }

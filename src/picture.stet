@@ -8,11 +8,13 @@ import ./script { reader_name }
 import ./status { Blocker, Holder, Status }
 import ./titles { Titles }
 
-type Scene { nodes: read Cluster, statuses: List<Status>, names: [Text] }
+type Scene { nodes: read Cluster, statuses: List<Status>, skipped_counts: List<Int>, names: [Text] }
 
 pub fn draw(nodes: Cluster, links: Network, log_names: [Text]) -> Text {
   statuses = List.filled_by(nodes.feed.logs.size, log => status.of_log(nodes, links, log))
-  scene = Scene { nodes, statuses, names: log_names }
+  var skipped_counts = List.filled(nodes.feed.logs.size, 0)
+  for skip in nodes.store.skipped { skipped_counts[skip.log] += 1 }
+  scene = Scene { nodes, statuses, skipped_counts, names: log_names }
 
   var table_rows: List<List<Text>> = [["", "log", "titles", "applied", "status"]]
   for row in graph.draw(nodes.feed.logs, log => mark(scene.statuses[log])) {
@@ -36,12 +38,14 @@ fn Scene.cells(self, log: LogId) -> List<Text> {
   source = @nodes.feed.logs[log]
   position = @nodes.store.position(log)
   lost = @nodes.store.gaps.filter(gap => gap.log == log).sum(gap => gap.to - gap.from)
+  skipped = @skipped_counts[log]
   expired = @nodes.feed.first_kept(log, position) - position
 
   var state = @describe(log)
   if lost > 0 { state.add("; {lost} lost in a gap") }
+  if skipped > 0 { state.add("; {skipped} skipped") }
   if expired > 0 { state.add("; {expired} expired unread") }
-  [@names[log], span(source.titles), "{position - lost}/{source.edits.size}", state]
+  [@names[log], span(source.titles), "{position - lost - skipped}/{source.edits.size}", state]
 }
 
 fn span(covered: Titles) -> Text { "{covered.from}..{covered.to else ""}" }
@@ -49,11 +53,9 @@ fn span(covered: Titles) -> Text { "{covered.from}..{covered.to else ""}" }
 fn Scene.describe(self, log: LogId) -> Text {
   match @statuses[log] {
     :finished => "finished"
-    :held(holder) => if holder.outage is none {
-      "read by {who(holder)}"
-    } else {
-      "held by {who(holder)}"
-    }
+    :held(holder) if holder.outage is not none => "held by {who(holder)}"
+    :held(holder) if @nodes.store.is_under_repair(log) => "under repair by {who(holder)}"
+    :held(holder) => "read by {who(holder)}"
     :unclaimed(some(holder)) => "ready, and waits to be claimed by {who(holder)}"
     :unclaimed(none) => "ready, and waits for a live reader"
     :waiting(blockers) if blockers.is_empty() => "ready, and about to be started"
@@ -74,7 +76,8 @@ fn Scene.explain(self, blocker: Blocker) -> Text {
 fn Scene.in_brief(self, log: LogId) -> Text {
   match @statuses[log] {
     :finished => "finished"
-    :held(holder) => if holder.outage is none { "being read" } else { who(holder) }
+    :held(holder) if holder.outage is not none => who(holder)
+    :held(_) => if @nodes.store.is_under_repair(log) { "under repair" } else { "being read" }
     :unclaimed(_) => "unclaimed"
     :waiting(blockers) if blockers.has(:unlisted) or blockers.has(:hidden) => "not listed"
     :waiting(_) => "not started"

@@ -118,13 +118,27 @@ fn Narrator.tell_ending(edit self) {
   @show(if is_caught_up { "the readers have caught up:" } else { "the readers are STUCK:" })
 
   source = @run.cluster.feed
-  Tally { applied, lost, unread } = @run.cluster.tally()
+  Tally { applied, skipped, lost, unread } = @run.cluster.tally()
   @text.add("{edit_count(source.edit_count)}: {applied.with_commas()} applied, ")
+  repairs_gaps = @run.cluster.store.repairs_gaps
+  if repairs_gaps { @text.add("{skipped.with_commas()} skipped, ") }
   @text.add("{lost.with_commas()} lost in gaps, {unread.with_commas()} unread\n")
 
   for gap in @run.cluster.final_gaps() {
     line = "gap in {@describe_gap(gap)}, to {pages_hurt(source, gap).keys().join(" | ")}"
     @text.add("{printf.replace_control_chars(line)}\n")
+  }
+
+  if repairs_gaps { @tell_pages() }
+}
+
+fn Narrator.tell_pages(edit self) {
+  (page_count, stale) = (@run.cluster.encyclopedia.latest.size, @run.cluster.stale_pages())
+  up_to_date = page_count - stale.size
+  @text.add("{page_count.with_noun("page", "pages")}: {up_to_date.with_commas()} up to date, ")
+  @text.add("{stale.size.with_commas()} stale\n")
+  if not stale.is_empty() {
+    @text.add("stale: {printf.replace_control_chars(stale.join(" | "))}\n")
   }
 }
 
