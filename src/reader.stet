@@ -78,7 +78,11 @@ fn Reader.holds(self, lease: Lease) -> Bool { lease.owner == @id and not lease.i
 
 // A log that's under repair isn't read further.
 fn next_request(log: LogId, lease: Lease) -> Request {
-  if lease.repair is some(repair) { :fetch(log, repair) } else { :read_log(log, lease.position) }
+  if lease.repair is some(repair) {
+    :fetch(log, repair.value)
+  } else {
+    :read_log(log, lease.position)
+  }
 }
 
 // A batch is worth saving if it's the next in a log of ours, and has edits, a gap or the log's end.
@@ -89,7 +93,7 @@ fn Reader.should_save(self, batch: Batch) -> Bool {
 
 fn Reader.should_save_fetch(self, fetch: Fetch) -> Bool {
   lease = @known.leases.get(fetch.log) else return false
-  @holds(lease) and lease.repair == fetch.repair
+  @holds(lease) and lease.repair?.value == fetch.repair
 }
 
 // Goes on without waiting for a tick. Only news does that, or repeated replies would multiply.

@@ -50,17 +50,18 @@ test "a gap or a log's end is saved, but only by the owner and at its position" 
 test "a log under repair is fetched, at once and at each tick, and isn't read" {
   var reader = Reader(0, lease_time: 5s)
   (first, second) = (store.Repair { up_to: 9 }, store.Repair { up_to: 9, after: "Bee" })
-  began = Lease { owner: 0, term: 1, position: 4, repair: first }
+  began = Lease { owner: 0, term: 1, position: 4, repair: Box.of(first) }
   expect reader.receive(:lease(0, began)) == [:fetch(0, first)]
   expect reader.tick() == [:check_in, :list(Set()), :fetch(0, first)]
 
   answer = Fetch { log: 0, repair: first, pages: Pages { edits: [], more_after: "Bee" } }
   expect reader.receive(:fetched(answer)) == [:save_fetch(answer)]
-  moved_on = Reply.lease(0, Lease { ..began, repair: second, fetch_count: 1 })
+  moved_on = Reply.lease(0, Lease { ..began, repair: Box.of(second) })
   expect reader.receive(moved_on) == [:fetch(0, second)]
   for late in [moved_on, :lease(0, began), :fetched(answer)] { expect reader.receive(late) == [] }
 
   // With nothing to jump over, the position stays where it was.
-  ended = Lease { ..began, repair: none, fetch_count: 2 }
+  ended = Lease { ..began, repair: none }
   expect reader.receive(:lease(0, ended)) == [:read_log(0, 4)]
+  expect reader.receive(moved_on) == []
 }

@@ -110,8 +110,9 @@ pub fn Simulation.is_caught_up(self) -> Bool {
 // Rises whenever a log is discovered, started, read further or finished, or a fetch is saved.
 fn Simulation.progress(self) -> Int {
   var total = @cluster.readers.sum(running => running?.known.parents.size else 0)
+  total += @cluster.store.fetch_count
   for _, lease in @cluster.store.leases {
-    total += 1 + lease.position + lease.fetch_count + if lease.is_finished { 1 } else { 0 }
+    total += 1 + lease.position + if lease.is_finished { 1 } else { 0 }
   }
 
   total

@@ -10,8 +10,8 @@ pub data Lease {
   term: Size = 0,      // Counts the changes of owner, so that only one of two rival claims wins.
   position: Size = 0,  // The edits before this one have been applied, skipped or reported in a gap.
   is_finished: Bool = false,
-  repair: Repair? = none,
-  fetch_count: Size = 0,  // Counts the saved fetches, over all of the log's repairs.
+  // It's boxed to keep leases small, since each roster copies them all.
+  repair: Box<Repair>? = none,
 }
 
 // How far a repair has got. No two repairs of a log have the same `up_to`.
@@ -27,8 +27,15 @@ pub data Fetch { log: LogId, repair: Repair, pages: Pages }
 pub fn Lease.is_newer_than(self, other: Lease) -> Bool {
   @term > other.term
     or @position > other.position
-    or @fetch_count > other.fetch_count
+    or (@position == other.position and @has_repaired_more_than(other))
     or (@is_finished and not other.is_finished)
+}
+
+// A repair begins as the position moves. So at one position, a lease with no repair has ended it.
+fn Lease.has_repaired_more_than(self, other: Lease) -> Bool {
+  theirs = other.repair else return false
+  ours = @repair else return true
+  ours.after is some(title) and (if theirs.after is some(earlier) { title > earlier } else { true })
 }
 
 // The edits at the positions `from..to` of a log, which expired unread.
@@ -52,6 +59,7 @@ pub type Store {
   pub readonly gaps: List<Gap> = [],
   pub readonly refreshed: List<Edit> = [],
   pub readonly skipped: List<Skip> = [],
+  pub readonly fetch_count: Size = 0,  // How many fetches have been saved.
   // The number of the edit that's each page's copy. Only repairs need these, so only they keep
   // them.
   pub readonly copies: Map<Text, Size> = Map(),
@@ -137,7 +145,7 @@ pub fn Store.save(edit self, reader: ReaderId, batch: Batch) {
   edit lease = @leases[batch.log]
   lease.position = batch.end()
   if has_gap and @repairs_gaps {
-    lease.repair = Repair { up_to: batch.log_size }
+    lease.repair = Box.of(Repair { up_to: batch.log_size })
   } else {
     lease.is_finished = batch.is_last
   }
@@ -158,19 +166,19 @@ fn Store.apply_or_skip(edit self, batch: Batch) {
 // that's left over from an earlier repair may be older than the edits that this one will jump over.
 pub fn Store.accepts_fetch(self, reader: ReaderId, fetch: Fetch) -> Bool {
   lease = @leases.get(fetch.log) else return false
-  lease.owner == reader and lease.repair == fetch.repair
+  lease.owner == reader and lease.repair?.value == fetch.repair
 }
 
 // Refreshes the pages and moves the repair on, in one step. The last fetch ends the repair.
 pub fn Store.save_fetch(edit self, reader: ReaderId, fetch: Fetch) {
   if not @accepts_fetch(reader, fetch) { return }
   @refresh(fetch.pages.edits)
+  @fetch_count += 1
 
   edit lease = @leases[fetch.log]
-  lease.fetch_count += 1
   up_to = fetch.repair.up_to
   if fetch.pages.more_after is some(title) {
-    lease.repair = Repair { up_to, after: title }
+    lease.repair = Box.of(Repair { up_to, after: title })
   } else {
     for at in lease.position..up_to { @skipped.push(Skip { log: fetch.log, at }) }
     lease.position = up_to

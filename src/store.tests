@@ -70,7 +70,8 @@ test "a log with a gap isn't finished or read further until it's repaired" {
   var store = owned_by(1, repairs_gaps: true)
   store.save(1, batch(0, 3, 4, is_last: true))
   store.save(1, batch(4, 4, 4, is_last: true))
-  expect store.leases[0] == Lease { owner: 1, term: 1, position: 4, repair: Repair { up_to: 4 } }
+  expect store.leases[0]
+    == Lease { owner: 1, term: 1, position: 4, repair: Box.of(Repair { up_to: 4 }) }
 
   store.save_fetch(1, fetched(Repair { up_to: 4 }, "A", 3, is_last: true))
   store.save(1, batch(4, 4, 4, is_last: true))
@@ -84,10 +85,11 @@ test "an heir carries on from the last saved fetch, and the last one makes the p
   store.claim_lease(2, 0, term: 1)
   rest = Repair { up_to: 4, after: "A" }
   store.save_fetch(1, fetched(rest, "B", 2, is_last: true))
-  expect store.leases[0] == Lease { owner: 2, term: 2, position: 2, repair: rest, fetch_count: 1 }
+  expect store.leases[0] == Lease { owner: 2, term: 2, position: 2, repair: Box.of(rest) }
+    and store.fetch_count == 1
 
   store.save_fetch(2, fetched(rest, "B", 2, is_last: true))
-  expect store.leases[0] == Lease { owner: 2, term: 2, position: 4, fetch_count: 2 }
+  expect store.leases[0] == Lease { owner: 2, term: 2, position: 4 } and store.fetch_count == 2
   expect store.refreshed.map(e => e.number) == [3, 2] and store.applied.map(e => e.number) == [1]
   expect store.skipped == [Skip { log: 0, at: 2 }, Skip { log: 0, at: 3 }]
 }
@@ -112,5 +114,5 @@ test "a fetch that's left over from one repair can't end the next" {
   store.save_fetch(1, late)
   store.save(1, batch(4, 6, 6))
   store.save_fetch(1, late)
-  expect store.leases[0].repair == Repair { up_to: 6 }
+  expect store.leases[0].repair?.value == Repair { up_to: 6 }
 }
