@@ -2,9 +2,21 @@ import time
 import ./network { Faults }
 import ./scenes { Scene, SceneEdit }
 
-fn play_texts(edit_lines: Str, script_lines: Str, retention: Duration = 1h) -> Report {
+fn play_texts(
+  edit_lines: Str,
+  script_lines: Str,
+  retention: Duration = 1h,
+  repairs_gaps: Bool = false,
+) -> Report {
   play(Plan {
-    settings: Settings { reader_count: 2, batch_size: 3, retention, faults: Faults {}, seed: 1 },
+    settings: Settings {
+      reader_count: 2,
+      batch_size: 3,
+      retention,
+      faults: Faults {},
+      seed: 1,
+      repairs_gaps,
+    },
     edits: edits.parse(edit_lines),
     script: script.parse(script_lines, 2),
     patience: 10s,
@@ -125,15 +137,30 @@ test "a title can't send escape codes to the terminal" {
   expect not report.text.contains("\u{1b}")
 }
 
+test "nor can the title of a page that's refreshed, skipped or stale" {
+  script_lines = "0s split all at M into a m\n" + each("", "0s pause fetches")
+  report = play_texts("0s \u{1b}[2J\n1s \u{1b}[2J", script_lines, 1s, repairs_gaps: true)
+  expect report.text.contains("stale: ") != report.text.contains(" skips from a: ")
+  expect not report.text.contains("\u{1b}")
+}
+
 // What someone who reads only the timeline knows of a log.
-data Followed { owner: Text = "", position: Int = 0, lost: Int = 0, is_finished: Bool = false }
+data Followed {
+  owner: Text = "",
+  position: Int = 0,
+  lost: Int = 0,
+  skipped: Int = 0,
+  is_under_repair: Bool = false,
+  last_refreshed: Text = "",
+  is_finished: Bool = false,
+}
 
 // Follows a printed timeline, and expects each line to be one that the spec allows at that point.
 type Onlooker {
   scene: Scene,
   logs: List<Followed>,
   now: Duration = 0s,
-  latest_by_page: Map<Text, Int> = Map(),
+  copies: Map<Text, Int> = Map(),
   gap_lines: Text = "",
 }
 
@@ -156,19 +183,28 @@ fn Onlooker.read_line(edit self, line: Str) {
       @logs[log].owner = reader
     }
     [reader, "applies", "from", name, number, page] => {
-      log = @held_log(name, reader)
-      made = @scene.logs[log].edits[@logs[log].position]
-      expect number == "#{made.number}" and page == made.page and made.at <= at
-      expect made.number > (@latest_by_page.put(made.page, made.number) else 0)
-      @logs[log].position += 1
+      made = @pass_edit(@held_log(name, reader), number, page)
+      expect made.number > (@copies.put(made.page, made.number) else 0)
     }
+    [reader, "skips", "from", name, number, page] => {
+      log = @held_log(name, reader)
+      expect @has_copy(@pass_edit(log, number, page))
+      @logs[log].skipped += 1
+    }
+    [reader, "refreshes", "in", name, number, page] =>
+      @refresh(@held_log(name, reader), number, page)
+    [reader, "repairs", name, "up", "to", "position", position] =>
+      @end_repair(@held_log(name, reader), position.to_int() else panic("a position"))
     [reader, "reports", "a", "GAP", "in", name, count, ..] => {
-      gap = @pass_gap(@held_log(name, reader), count.to_int() else panic("a count"))
-      expect line.ends_with(gap)
+      log = @held_log(name, reader)
+      expect line.ends_with(@pass_gap(log, count.to_int() else panic("a count")))
+      expect not @logs[log].is_under_repair
+      @logs[log].is_under_repair = @scene.settings.repairs_gaps
     }
     [reader, "finishes", name] => {
       log = @held_log(name, reader)
       expect @scene.logs[log].is_closed and @logs[log].position == @scene.logs[log].edits.size
+      expect not @logs[log].is_under_repair
       @logs[log].is_finished = true
     }
     else => {}
@@ -183,6 +219,45 @@ fn Onlooker.held_log(self, name: Str, reader: Str) -> Int {
   log = @log_named(name)
   expect @logs[log].owner == reader and not @logs[log].is_finished
   log
+}
+
+fn Onlooker.pass_edit(edit self, log: Int, number: Str, page: Str) -> SceneEdit {
+  made = @scene.logs[log].edits[@logs[log].position]
+  expect number == "#{made.number}" and page == made.page and made.at <= @now
+  @logs[log].position += 1
+  made
+}
+
+fn Onlooker.has_copy(self, made: SceneEdit) -> Bool {
+  (@copies.get(made.page) else 0) >= made.number
+}
+
+// A repair goes through its log's titles in order, whoever carries it on.
+fn Onlooker.refresh(edit self, log: Int, number: Str, page: Str) {
+  made = @scene.edits().first_where(each_edit => "#{each_edit.number}" == number)
+    else panic("no edit is {number}")
+  expect page == made.page and made.at <= @now and @scene.logs[log].has_title(page)
+  expect @logs[log].is_under_repair and page > @logs[log].last_refreshed
+  expect made.number > (@copies.put(made.page, made.number) else 0)
+  @logs[log].last_refreshed = page
+}
+
+// By now the copies make up for every edit before the new position, even those in a gap.
+fn Onlooker.end_repair(edit self, log: Int, position: Int) {
+  followed = copy @logs[log]
+  expect followed.is_under_repair and position >= followed.position
+  expect @scene.logs[log].edits[..position].all(made => @has_copy(made))
+  skipped = followed.skipped + position - followed.position
+  @logs[log] = Followed { owner: followed.owner, position, lost: followed.lost, skipped }
+}
+
+// The lines that end the summary.
+fn Onlooker.page_lines(self) -> Text {
+  made_edits = @scene.edits()
+  page_count = Set.of(made_edits.map(made => made.page)).size
+  stale = Set.of(made_edits.filter(made => not @has_copy(made)).map(made => made.page)).keys()
+  "{page_count} pages: {page_count - stale.size} up to date, {stale.size} stale\n"
+    + if stale.is_empty() { "" } else { "stale: {stale.sorted().join(" | ")}\n" }
 }
 
 fn Onlooker.has_expired(self, made: SceneEdit) -> Bool {
@@ -219,19 +294,24 @@ fn Onlooker.expect_row(self, picture_text: Str, log: Int) {
     line.words().first_where(word => word.size > 1) == given.name
   }) else panic("every log has a row")
 
-  expect row.contains(" {followed.position - followed.lost}/{given.edits.size}  ")
+  applied = followed.position - followed.lost - followed.skipped
+  expect row.contains(" {applied}/{given.edits.size}  ")
+  expect not row.contains(if followed.is_under_repair { "read by" } else { "under repair by" })
   expect row.contains("  finished") == followed.is_finished
   expect row.contains(" {followed.owner}") or followed.is_finished
 
   expired = @expired_count(log)
   var notes = List<Text>()
   if followed.lost > 0 { notes.push("{followed.lost} lost in a gap") }
+  if followed.skipped > 0 { notes.push("{followed.skipped} skipped") }
   if expired > 0 { notes.push("{expired} expired unread") }
   expect (row.cut_text("; ").1 else "") == notes.join("; ")
 
   if not followed.is_finished {
     for parent in given.parents {
       expect row.contains(" {@scene.logs[parent].name} (") == not @logs[parent].is_finished
+      untrue = if @logs[parent].is_under_repair { "being read" } else { "under repair" }
+      expect not row.contains(" {@scene.logs[parent].name} ({untrue})")
     }
   }
 }
@@ -262,9 +342,16 @@ fn expect_true_story(scene: Scene) -> Report {
   lost = onlooker.logs.sum(log => log.lost)
   applied = timeline.count(" applies from ")
   unread = scene.edit_count - onlooker.logs.sum(log => log.position)
+  (skipped, page_lines) = if scene.settings.repairs_gaps {
+    ("{onlooker.logs.sum(log => log.skipped)} skipped, ", onlooker.page_lines())
+  } else {
+    ("", "")
+  }
+
   expect summary
-    == "{scene.edit_count} edits: {applied} applied, {lost} lost in gaps, {unread} unread\n"
+    == "{scene.edit_count} edits: {applied} applied, {skipped}{lost} lost in gaps, {unread} unread\n"
       + onlooker.gap_lines
+      + page_lines
 
   is_caught_up = timeline.ends_with("the readers have caught up:")
   expect is_caught_up != timeline.ends_with("the readers are STUCK:")
@@ -272,19 +359,21 @@ fn expect_true_story(scene: Scene) -> Report {
   if is_caught_up {
     expect passed == scene.edit_count
     expect onlooker.logs.map(log => log.is_finished) == scene.logs.map(log => log.is_closed)
+    expect onlooker.logs.all(log => not log.is_under_repair)
+    if scene.settings.repairs_gaps { expect summary.ends_with(" 0 stale\n") }
   }
 
   report
 }
 
 test "the timeline keeps the rules, and the picture and the summary agree with it" (seed: u32) {
-  _ = expect_true_story(scenes.random_scene(seed))
+  _ = expect_true_story(scenes.random_scene(seed, repairs_gaps: each(false, true)))
 }
 
-test "one working reader is enough to catch up, once no log is hidden" (seed: u32) {
-  var scene = scenes.random_scene(seed)
+test "one working reader is enough to catch up, once nothing is hidden or paused" (seed: u32) {
+  var scene = scenes.random_scene(seed, repairs_gaps: each(false, true))
   reader = "r{1 + seed % scene.settings.reader_count}"
-  scene.script_lines.add("1m restart {reader}\n1m reconnect {reader}\n")
+  scene.script_lines.add("1m restart {reader}\n1m reconnect {reader}\n1m resume fetches\n")
   for log in scene.logs.map(log => log.name) { scene.script_lines.add("1m unhide {log}\n") }
 
   report = expect_true_story(scene)

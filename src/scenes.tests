@@ -28,7 +28,7 @@ pub data Scene {
 }
 
 // Half a minute or so of edits, splits, merges and faults. Many of them happen at the same time.
-pub fn random_scene(seed: u32) -> Scene {
+pub fn random_scene(seed: u32, repairs_gaps: Bool = false) -> Scene {
   var rng = random.new(seed)
   rough = Faults { delay: 400ms, loss: 20, repeats: 20, lag: 3s, omissions: 50 }
   settings = Settings {
@@ -37,6 +37,7 @@ pub fn random_scene(seed: u32) -> Scene {
     retention: [2s, 6s, 1h][rng.below(3)],
     faults: if rng.chance(0.5) { rough } else { Faults {} },
     seed,
+    repairs_gaps,
   }
 
   root = SceneLog { name: "all", from: 0, to: pages.size, parents: [] }
@@ -45,11 +46,18 @@ pub fn random_scene(seed: u32) -> Scene {
     for _ in 0..rng.below(4) { scene.add_edit(now, rng.below(pages.size)) }
     if rng.chance(0.4) { scene.reshape(now, edit rng) }
     if rng.chance(0.6) { scene.add_fault(now, edit rng) }
+    if repairs_gaps and rng.chance(0.2) {
+      scene.add_line(now, if rng.chance(0.4) { "pause fetches" } else { "resume fetches" })
+    }
+
     now += 250ms * (1 + rng.below(8))
   }
 
   scene
 }
+
+pub fn Scene.edits(self) -> List<SceneEdit> { @logs.flat_map(log => log.edits) }
+pub fn SceneLog.has_title(self, page: Str) -> Bool { pages[@from..@to].any(title => title == page) }
 
 fn Scene.open_log(self, page: Int) -> Int {
   @logs.find_where(log => not log.is_closed and log.from <= page < log.to) else panic("one is open")
@@ -80,7 +88,7 @@ fn Scene.reshape(edit self, at: Duration, edit rng: random.Rng) {
   }
 }
 
-// Repairs are likelier than faults, so that the readers get somewhere.
+// Recoveries are likelier than faults, so that the readers get somewhere.
 fn Scene.add_fault(edit self, at: Duration, edit rng: random.Rng) {
   reader = "r{1 + rng.below(@settings.reader_count)}"
   recent_log = @logs[max(0, @logs.size - 1 - rng.below(3))].name
