@@ -51,30 +51,38 @@ def write_script():
 
 
 # Returns how many edits were lost in gaps.
-def check_run(pages, parents, retention):
+def check_run(pages, parents, retention, repair=False):
     options = f"--readers {READERS} --batch 100 --loss 10 --retention {retention} --applied"
-    command = [os.environ["PROGRAM"], "edits", "script", *options.split()]
+    command = [os.environ["PROGRAM"], "edits", "script", *options.split()] + ["--repair"] * repair
     run = subprocess.run(command, capture_output=True, text=True)
-    latest, finished, applied, lost = {}, set(), 0, 0
+    copies, finished, applied, lost, skipped = {}, set(), 0, 0, 0
     for line in run.stdout.splitlines():
-        if found := re.search(r"applies from (\w+): #(\d+) (\w+)", line):
-            log, number, page = found[1], int(found[2]), found[3]
-            assert pages[number - 1] == page and number > latest.get(page, 0), line
+        if found := re.search(r"(applies from|refreshes in) (\w+): #(\d+) (\w+)", line):
+            log, number, page = found[2], int(found[3]), found[4]
+            assert pages[number - 1] == page and number > copies.get(page, 0), line
             assert log not in finished, line
-            latest[page] = number
-            applied += 1
+            copies[page] = number
+            applied += found[1] == "applies from"
+        elif found := re.search(r"skips from \w+: #(\d+) (\w+)", line):
+            assert repair and copies[found[2]] >= int(found[1]), line
         elif found := re.search(r"begins (\w+)", line):
             assert finished.issuperset(parents[found[1]]), line
         elif found := re.search(r"finishes (\w+)", line):
             finished.add(found[1])
         elif found := re.search(r"reports a GAP in \w+: ([\d,]+)", line):
             lost += int(found[1].replace(",", ""))
-    assert applied + lost == EDITS, (applied, lost, run.stderr)
+        elif repair and (found := re.search(r"applied, ([\d,]+) skipped", line)):
+            skipped = int(found[1].replace(",", ""))
+    assert applied + skipped + lost == EDITS, (applied, skipped, lost, run.stderr)
     assert finished == {parent for each in parents.values() for parent in each}
-    assert run.returncode == (1 if lost else 0)
+    assert run.returncode == (0 if not lost else 4 if repair else 1)
+    if repair:
+        assert copies == {page: number for number, page in enumerate(pages, 1)}
+        assert run.stdout.endswith(f"{len(copies):,} pages: {len(copies):,} up to date, 0 stale\n")
     return lost
 
 
 pages, parents = write_edits(), write_script()
 assert check_run(pages, parents, retention="24h") == 0
 assert check_run(pages, parents, retention="4s") > 0
+assert check_run(pages, parents, retention="4s", repair=True) > 0

@@ -27,6 +27,8 @@ expect_text out 'applies from whole: #2 Moth | second'
 printf '0s hide all\n30s unhide all\n' > script
 expect_exit 1 "$PROGRAM" edits script --retention 25s
 expect_text out 'gap in all: 1 edit expired unread, from position 0, to Moth'
+expect_exit 4 "$PROGRAM" edits script --retention 25s --repair
+expect_text out '1 page: 1 up to date, 0 stale'
 
 # The latest time is allowed in both files, and the run goes on past it.
 echo '30d Moth' > last_edit
