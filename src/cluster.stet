@@ -42,12 +42,21 @@ pub type Cluster {
   claim promises.gaps_were_not_applied(@feed, @store)
   claim promises.gaps_are_apart(@store)
   claim promises.only_real_edits_are_applied(@feed, @store)
+  claim promises.skips_have_copies(@feed, @store)
+  claim promises.skips_are_nothing_else(@feed, @store)
+  claim promises.skips_are_apart(@store)
+  claim promises.only_gaps_are_repaired(@store)
+  claim promises.only_real_edits_are_refreshed(@feed, @store)
   claim every method { promises.progress_is_kept(old @store, @store) }
+  claim every method { promises.copies_are_kept(old @store, @store) }
 
   // The rest are what it takes to prove those.
   claim soundness.ancestors_are_finished(@feed, @store)
   claim soundness.applied_edits_come_first(@feed, @store)
-  claim @store.applied.size + promises.lost_count(@store)
+  claim soundness.copies_keep_up(@feed, @store)
+  claim soundness.repairs_lie_ahead(@feed, @store)
+  claim if @store.repairs_gaps { soundness.has_latest_edits(@feed, @encyclopedia) }
+  claim @store.applied.size + @store.skipped.size + promises.lost_count(@store)
     == soundness.passed_count(@store, @feed.logs.size)
   claim every _, message in @in_flight { is_true_body(@feed, @store, message.body) }
   claim every slot in @readers {
@@ -98,8 +107,7 @@ pub fn Cluster.deliver(edit self, id: MessageId, left_out: Set<LogId>) {
   // A message moves a log on only if it's from the reader that owns the log when it arrives.
   claim every log: LogId {
     (old @store).leases.get(log)?.owner == (old @in_flight)[id].reader
-      or (@store.position(log) == (old @store).position(log)
-        and @store.is_finished(log) == (old @store).is_finished(log))
+      or @store.is_same_in(old @store, log)
   }
 
   message = @in_flight[id]
@@ -145,10 +153,29 @@ fn Cluster.serve(edit self, from: ReaderId, request: Request, left_out: Set<LogI
     :save(batch) => {
       @store.save(from, batch)
       proof soundness.passed_count_moves(before, @store, batch.log, @feed.logs.size)
+      prove promises.nothing_is_skipped_silently(@feed, @store) by {
+        if before.accepts(from, batch) {
+          soundness.saving_accounts_for_edits(@feed, before, @store, batch)
+        }
+      }
+
+      prove promises.only_gaps_are_repaired(@store) by {
+        if before.accepts(from, batch) {
+          soundness.only_gaps_lead_to_skips(@feed, before, @store, batch)
+        }
+      }
+
       @send_lease(from, batch.log)
     }
     :save_fetch(fetch) => {
       @store.save_fetch(from, fetch)
+      proof soundness.passed_count_moves(before, @store, fetch.log, @feed.logs.size)
+      prove promises.nothing_is_skipped_silently(@feed, @store) by {
+        if before.accepts_fetch(from, fetch) {
+          soundness.fetching_accounts_for_edits(@feed, before, @store, fetch)
+        }
+      }
+
       @send_lease(from, fetch.log)
     }
   }
@@ -181,6 +208,8 @@ pub fn Cluster.is_caught_up(self) -> Bool {
       and not @store.is_under_repair(id)
   }
 
+  claim if result and @store.repairs_gaps { promises.no_page_is_stale(@feed, @store) }
+
   for id, log in @feed.logs {
     lease = @store.leases.get(id) else return false
     if lease.position < log.edits.size or lease.is_finished != log.is_closed() { return false }
@@ -193,11 +222,13 @@ pub fn Cluster.is_caught_up(self) -> Bool {
 // The gaps of a run that ends now: those that the readers reported, and then any that they have yet
 // to reach.
 pub fn Cluster.final_gaps(self) -> List<Gap> {
-  // An edit is in a gap exactly when it has expired and wasn't applied.
+  // An edit is in a gap exactly when it has expired, and wasn't applied or skipped.
   claim every log in 0..@feed.logs.size {
     every at, made in @feed.logs[log].edits {
       promises.is_in_a_gap(result, log, at)
-        == (@feed.now - made.at >= @feed.retention and not @store.applied.has(made))
+        == (@feed.now - made.at >= @feed.retention
+          and not @store.applied.has(made)
+          and not promises.is_skipped(@store, log, at))
     }
   }
 
@@ -246,8 +277,24 @@ pub fn Cluster.tally(self) -> Tally {
 // The pages whose copy isn't their latest edit, in title order.
 pub fn Cluster.stale_pages(self) -> List<Text> {
   require @store.repairs_gaps
+  claim every page: Text { result.has(page) == promises.is_stale(@feed, @store, page) }
+  claim every i in 1..result.size { result[i - 1] < result[i] }
 
-  @encyclopedia.latest.values()
-    .filter(latest => not @store.has_copy(latest))
-    .map(latest => latest.page)
+  prove every page: Text {
+    promises.is_stale(@feed, @store, page)
+      == (@encyclopedia.latest.get(page) is some(latest) and not @store.has_copy(latest))
+  }
+
+  proof @encyclopedia.latest.is_ascending_when_valid()
+  latest = @encyclopedia.latest.values()
+  prove every j in 0..latest.size {
+    every i in 0..j { latest[i].page < latest[j].page }
+  }
+
+  prove every page: Text {
+    if @encyclopedia.latest.get(page) is some(made) { made.page == page and latest.has(made) }
+  }
+
+  prove every made in latest { @encyclopedia.latest.get(made.page) == made }
+  latest.filter(made => not @store.has_copy(made)).map(made => made.page)
 }

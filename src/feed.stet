@@ -288,10 +288,16 @@ pub spec fn Feed.is_true_batch(self, batch: Batch) -> Bool {
   log = @logs[batch.log]
   end = batch.start + batch.edits.size
   batch.from <= batch.start
-    and end <= log.edits.size
+    and end <= batch.log_size <= log.edits.size
     and (every i in batch.from..batch.start { @now - log.edits[i].at >= @retention })
     and (every i, made in batch.edits { made == log.edits[batch.start + i] })
     and if batch.is_last { log.is_closed() and end == log.edits.size }
+}
+
+pub spec fn Feed.has_edit(self, made: Edit) -> Bool {
+  any log in 0..@logs.size {
+    any other in @logs[log].edits { other == made }
+  }
 }
 
 pub spec fn Feed.is_true_entry(self, entry: Listed) -> Bool {

@@ -123,6 +123,15 @@ fn main() -> u8 {
     }
   }
 
+  // It exits with 4 only if the readers caught up through a gap, and then no page is stale.
+  claim if result == 4 {
+    any report.play(_) returned played {
+      played.run.is_caught_up()
+        and not played.run.cluster.store.gaps.is_empty()
+        and promises.no_page_is_stale(played.run.cluster.feed, played.run.cluster.store)
+    }
+  }
+
   // No run begins with a time or an option that's past its limit.
   claim before report.play(given) { is_within_limits(given) }
 

@@ -41,9 +41,78 @@ pub spec fn is_in_a_gap(gaps: [Gap], log: Int, at: Int) -> Bool {
 pub spec fn nothing_is_skipped_silently(source: Feed, saved: Store) -> Bool {
   every log in 0..source.logs.size {
     every at, made in source.logs[log].edits {
-      if at < saved.position(log) { saved.applied.has(made) or is_in_a_gap(saved.gaps, log, at) }
+      if at < saved.position(log) {
+        saved.applied.has(made) or is_skipped(saved, log, at) or is_in_a_gap(saved.gaps, log, at)
+      }
     }
   }
+}
+
+pub spec fn is_skipped(saved: Store, log: Int, at: Int) -> Bool {
+  any skip in saved.skipped { skip.log == log and skip.at == at }
+}
+
+// A skipped edit lies behind its log's position, and its page's copy is that edit or a later one.
+pub spec fn skips_have_copies(source: Feed, saved: Store) -> Bool {
+  every skip in saved.skipped {
+    skip.log < source.logs.size
+      and skip.at < saved.position(skip.log) <= source.logs[skip.log].edits.size
+      and has_reached(saved, source.logs[skip.log].edits[skip.at])
+  }
+}
+
+pub spec fn has_reached(saved: Store, made: Edit) -> Bool {
+  saved.copies.has(made.page) and saved.copies[made.page] >= made.number
+}
+
+pub spec fn skips_are_nothing_else(source: Feed, saved: Store) -> Bool {
+  every skip in saved.skipped {
+    skip.log < source.logs.size
+      and skip.at < source.logs[skip.log].edits.size
+      and not saved.applied.has(source.logs[skip.log].edits[skip.at])
+      and not is_in_a_gap(saved.gaps, skip.log, skip.at)
+  }
+}
+
+// So no edit is skipped twice.
+pub spec fn skips_are_apart(saved: Store) -> Bool {
+  every later in 0..saved.skipped.size {
+    every earlier in 0..later { saved.skipped[earlier] != saved.skipped[later] }
+  }
+}
+
+// Until there's a gap, every edit that's passed is applied.
+pub spec fn only_gaps_are_repaired(saved: Store) -> Bool {
+  if saved.gaps.is_empty() or not saved.repairs_gaps {
+    saved.skipped.is_empty()
+      and saved.refreshed.is_empty()
+      and every log: LogId { not saved.is_under_repair(log) }
+  } else {
+    true
+  }
+}
+
+pub spec fn only_real_edits_are_refreshed(source: Feed, saved: Store) -> Bool {
+  every made in saved.refreshed { source.has_edit(made) }
+}
+
+pub spec fn copies_are_kept(before: Store, after: Store) -> Bool {
+  every page: Text {
+    if before.copies.has(page) {
+      after.copies.has(page) and after.copies[page] >= before.copies[page]
+    }
+  }
+}
+
+// The page has an edit that's newer than its copy, or has an edit and no copy.
+pub spec fn is_stale(source: Feed, saved: Store, page: Str) -> Bool {
+  any log in 0..source.logs.size {
+    any made in source.logs[log].edits { made.page == page and not has_reached(saved, made) }
+  }
+}
+
+pub spec fn no_page_is_stale(source: Feed, saved: Store) -> Bool {
+  every page: Text { not is_stale(source, saved, page) }
 }
 
 pub spec fn gaps_have_expired(source: Feed, saved: Store) -> Bool {

@@ -4,7 +4,7 @@ import ./feed { Batch, LogId }
 import ./knowledge { Knowledge }
 import ./messages { Reply, Request }
 import ./sharing
-import ./store { Fetch, Lease, ReaderId, Roster }
+import ./store { Fetch, Lease, ReaderId, Repair, Roster }
 
 // All of this is lost in a crash, and can be learned again.
 pub type Reader {
@@ -20,6 +20,11 @@ pub fn Reader.new(id: ReaderId, lease_time: Duration) -> Reader {
 
 pub fn Reader.tick(self) -> List<Request> {
   claim every request in result { request is not :start(_) | :save(_) | :save_fetch(_) }
+  claim every request in result {
+    if request is :fetch(log, repair) {
+      @known.leases.get(log) is some(lease) and lease.repair?.value == repair
+    }
+  }
 
   var requests: List<Request> = [:check_in, :list(@known.missing_parents())]
   for log, lease in @known.leases {
@@ -49,6 +54,21 @@ pub fn Reader.receive(edit self, reply: Reply) -> List<Request> {
     if request is :save(saved) { reply is :batch(received) and saved == received }
   }
 
+  claim every request in result {
+    if request is :save_fetch(saved) { reply is :fetched(received) and saved == received }
+  }
+
+  // Leases come only from the store, and a fetch is for a repair that the store has told of.
+  claim every log: LogId {
+    if @known.leases.get(log) is some(lease) {
+      (old @known).leases.get(log) == lease or says_lease(reply, log, lease)
+    }
+  }
+
+  claim every request in result {
+    if request is :fetch(log, repair) { says_repair(reply, log, repair) }
+  }
+
   match reply {
     :listing(listing) => {
       @known.learn_listing(listing)
@@ -65,6 +85,22 @@ pub spec fn says_finished(reply: Reply, log: LogId) -> Bool {
   match reply {
     :roster(roster) => roster.leases.get(log) is some(lease) and lease.is_finished
     :lease(about, lease) => about == log and lease.is_finished
+    :listing(_) | :batch(_) | :fetched(_) => false
+  }
+}
+
+pub spec fn says_lease(reply: Reply, log: LogId, lease: Lease) -> Bool {
+  match reply {
+    :roster(roster) => roster.leases.get(log) == lease
+    :lease(about, told) => about == log and told == lease
+    :listing(_) | :batch(_) | :fetched(_) => false
+  }
+}
+
+pub spec fn says_repair(reply: Reply, log: LogId, repair: Repair) -> Bool {
+  match reply {
+    :roster(roster) => roster.leases.get(log) is some(lease) and lease.repair?.value == repair
+    :lease(about, lease) => about == log and lease.repair?.value == repair
     :listing(_) | :batch(_) | :fetched(_) => false
   }
 }

@@ -1,18 +1,20 @@
 // Why a Cluster keeps its promises. Every message, and all that a reader believes, is true. Since
 // the feed only grows and the store only moves on, it stays true however late it's acted on. And a
 // true request can't make the store break a promise.
-import ./feed { Edit, Feed, LogId }
+import ./encyclopedia { Encyclopedia, is_covered }
+import ./feed { Batch, Edit, Feed, LogId }
 import ./knowledge { Knowledge }
 import ./messages { Reply, Request }
 import ./promises
-import ./store { Store }
+import ./store { Fetch, Lease, Repair, Skip, Store }
 
 pub spec fn is_true_request(source: Feed, saved: Store, request: Request) -> Bool {
   match request {
     :start(log) => promises.may_start(source, saved, log)
     :save(batch) => source.is_true_batch(batch)
+    :fetch(log, repair) => is_true_repair(source, saved, log, repair)
+    :save_fetch(fetch) => is_true_fetch(source, fetch)
     :list(_) | :read_log(_, _) | :check_in | :claim_lease(_, _) => true
-    :fetch(_, _) | :save_fetch(_) => true
   }
 }
 
@@ -20,12 +22,38 @@ pub spec fn is_true_reply(source: Feed, saved: Store, reply: Reply) -> Bool {
   match reply {
     :listing(listing) => every entry in listing { source.is_true_entry(entry) }
     :batch(batch) => source.is_true_batch(batch)
-    :fetched(_) => true
+    :fetched(fetch) => is_true_fetch(source, fetch)
     :roster(roster) => every log, lease in roster.leases {
-      if lease.is_finished { saved.is_finished(log) }
+      is_true_lease(source, saved, log, lease)
     }
-    :lease(log, lease) => if lease.is_finished { saved.is_finished(log) } else { true }
+    :lease(log, lease) => is_true_lease(source, saved, log, lease)
   }
+}
+
+pub spec fn is_true_lease(source: Feed, saved: Store, log: LogId, lease: Lease) -> Bool {
+  (saved.is_finished(log) or not lease.is_finished)
+    and if lease.repair is some(repair) { is_true_repair(source, saved, log, repair.value) }
+}
+
+// The edits that a repair will jump over have been made, so any fetch from now on makes up for
+// them.
+pub spec fn is_true_repair(source: Feed, saved: Store, log: LogId, repair: Repair) -> Bool {
+  saved.repairs_gaps and log < source.logs.size and repair.up_to <= source.logs[log].edits.size
+}
+
+// For the pages that it goes through, a fetch makes up for all of the log's edits before `up_to`.
+pub spec fn is_true_fetch(source: Feed, fetch: Fetch) -> Bool {
+  fetch.log < source.logs.size
+    and fetch.repair.up_to <= source.logs[fetch.log].edits.size
+    and (every made in fetch.pages.edits { source.has_edit(made) })
+    and every at in 0..fetch.repair.up_to {
+      made = source.logs[fetch.log].edits[at]
+      if fetch.pages.reach(made.page) and not is_covered(made.page, fetch.repair.after) {
+        any latest in fetch.pages.edits {
+          latest.page == made.page and latest.number >= made.number
+        }
+      }
+    }
 }
 
 pub spec fn is_true_knowledge(source: Feed, saved: Store, known: Knowledge) -> Bool {
@@ -33,8 +61,44 @@ pub spec fn is_true_knowledge(source: Feed, saved: Store, known: Knowledge) -> B
     log < source.logs.size and parents == source.logs[log].parents
   })
     and every log: LogId {
-      if known.is_finished(log) { saved.is_finished(log) }
+      if known.leases.get(log) is some(lease) { is_true_lease(source, saved, log, lease) }
     }
+}
+
+pub spec fn has_latest_edits(source: Feed, pages: Encyclopedia) -> Bool {
+  (every page: Text {
+    if pages.latest.get(page) is some(latest) { source.has_edit(latest) }
+  })
+    and every log in 0..source.logs.size {
+      every made in source.logs[log].edits {
+        pages.latest.get(made.page) is some(latest) and latest.number >= made.number
+      }
+    }
+}
+
+// The copies make up for every edit that has been passed, but for those that a repair has yet to.
+pub spec fn copies_keep_up(source: Feed, saved: Store) -> Bool {
+  every log in 0..source.logs.size {
+    every at, made in source.logs[log].edits {
+      is_due = if saved.repair(log) is some(repair) {
+        at < repair.up_to and is_covered(made.page, repair.after)
+      } else {
+        at < saved.position(log)
+      }
+
+      if saved.repairs_gaps and is_due { saved.has_copy(made) }
+    }
+  }
+}
+
+pub spec fn repairs_lie_ahead(source: Feed, saved: Store) -> Bool {
+  every log: LogId {
+    if saved.repair(log) is some(repair) {
+      is_true_repair(source, saved, log, repair)
+        and saved.position(log) <= repair.up_to
+        and not saved.is_finished(log)
+    }
+  }
 }
 
 // Readers only look at parents, but that finishes every older log that shares a title.
@@ -82,5 +146,43 @@ pub proof fn expired_edits_are_counted(source: Feed, edits: [Edit], expired: Int
 
   if edits.size > 0 {
     expired_edits_are_counted(source, edits[..edits.size - 1], min(expired, edits.size - 1))
+  }
+}
+
+pub proof fn saving_accounts_for_edits(source: Feed, before: Store, after: Store, batch: Batch) {
+  require source.is_true_batch(batch), after.is_after_saving(before, batch)
+  require promises.nothing_is_skipped_silently(source, before)
+  claim promises.nothing_is_skipped_silently(source, after)
+
+  prove every made in before.applied { after.applied.has(made) }
+  prove every skip in before.skipped { after.skipped.has(skip) }
+  prove every gap in before.gaps { after.gaps.has(gap) }
+  prove every at in batch.from..batch.start { promises.is_in_a_gap(after.gaps, batch.log, at) }
+  prove every at: Size {
+    if batch.start <= at < batch.start + batch.edits.size {
+      after.applied.has(batch.edits[at - batch.start])
+        or after.skipped.has(Skip { log: batch.log, at })
+    }
+  }
+}
+
+pub proof fn fetching_accounts_for_edits(source: Feed, before: Store, after: Store, fetch: Fetch) {
+  require after.is_after_fetching(before, fetch)
+  require promises.nothing_is_skipped_silently(source, before)
+  claim promises.nothing_is_skipped_silently(source, after)
+
+  prove every skip in before.skipped { after.skipped.has(skip) }
+}
+
+// Without a gap, every copy is an edit that was applied, and so is older than those still to come.
+pub proof fn only_gaps_lead_to_skips(source: Feed, before: Store, after: Store, batch: Batch) {
+  require source.is_true_batch(batch), after.is_after_saving(before, batch)
+  require promises.only_gaps_are_repaired(before), applied_edits_come_first(source, before)
+  claim promises.only_gaps_are_repaired(after)
+
+  if after.gaps.is_empty() or not after.repairs_gaps {
+    prove before.refreshed.is_empty() and before.skipped.is_empty()
+    prove every made in batch.edits { not before.has_copy(made) }
+    prove if after.skipped.size > 0 { after.skipped[0..].has(after.skipped[0]) and false }
   }
 }

@@ -2,6 +2,7 @@
 // started, and the edits that they've applied. It knows nothing of ancestry, or of fair shares.
 import ./encyclopedia { Pages }
 import ./feed { Batch, Edit, LogId }
+import ./promises
 
 pub type ReaderId = Size
 
@@ -63,6 +64,20 @@ pub type Store {
   // The number of the edit that's each page's copy. Only repairs need these, so only they keep
   // them.
   pub readonly copies: Map<Text, Size> = Map(),
+}
+  claim @repairs_gaps or (@copies.is_empty() and every log: LogId { not @is_under_repair(log) })
+
+  // A page's copy is the newest edit that was applied or refreshed for it.
+  claim if @repairs_gaps {
+    every made in @applied { @has_copy(made) }
+  }
+  claim every made in @refreshed { @has_copy(made) }
+  claim every page, number in @copies {
+    is_among(@applied, page, number) or is_among(@refreshed, page, number)
+  }
+
+pub spec fn is_among(edits: [Edit], page: Str, number: Int) -> Bool {
+  any made in edits { made.page == page and made.number == number }
 }
 
 pub fn Store.new(repairs_gaps: Bool = false) -> Store { Store { repairs_gaps } }
@@ -126,6 +141,8 @@ pub fn Store.accepts(self, reader: ReaderId, batch: Batch) -> Bool {
 // crash can fall between applying an edit and saving the position after it, or between a gap and
 // the start of its repair.
 pub fn Store.save(edit self, reader: ReaderId, batch: Batch) {
+  proved require promises.pages_are_in_order(batch.edits)
+
   // A reader that has lost the log changes nothing.
   claim if (old @leases).get(batch.log)?.owner != reader { identical(self, old self) }
   claim if (old self).accepts(reader, batch) {
@@ -152,7 +169,32 @@ pub fn Store.save(edit self, reader: ReaderId, batch: Batch) {
 }
 
 fn Store.apply_or_skip(edit self, batch: Batch) {
+  proved require promises.pages_are_in_order(batch.edits)
+  claim @has_passed_edits(old self, batch)
+  claim identical(@leases, old @leases) and @gaps == old @gaps and @refreshed == old @refreshed
+
   for index, made in batch.edits {
+    invariant @applied
+      == old @applied + batch.edits[..index].filter(passed => not (old self).has_copy(passed))
+    invariant @has_skipped(old self, batch.log, batch.start, batch.start + index)
+    invariant every skip: Skip {
+      if skip.log == batch.log and batch.start <= skip.at < batch.start + index {
+        @skipped[(old @skipped).size..].has(skip)
+          == (old self).has_copy(batch.edits[skip.at - batch.start])
+      }
+    }
+
+    invariant @applied.size + @skipped.size == (old @applied).size + (old @skipped).size + index
+    invariant every later in index..batch.edits.size {
+      @copies.get(batch.edits[later].page) == (old @copies).get(batch.edits[later].page)
+        or not (old self).has_copy(batch.edits[later]) and not @has_copy(batch.edits[later])
+    }
+
+    invariant promises.copies_are_kept(old self, self)
+    invariant if @repairs_gaps {
+      every passed in batch.edits[..index] { @has_copy(passed) }
+    }
+
     if @has_copy(made) {
       @skipped.push(Skip { log: batch.log, at: batch.start + index })
     } else {
@@ -171,6 +213,14 @@ pub fn Store.accepts_fetch(self, reader: ReaderId, fetch: Fetch) -> Bool {
 
 // Refreshes the pages and moves the repair on, in one step. The last fetch ends the repair.
 pub fn Store.save_fetch(edit self, reader: ReaderId, fetch: Fetch) {
+  // A reader that has lost the log changes nothing.
+  claim if (old @leases).get(fetch.log)?.owner != reader { identical(self, old self) }
+  claim if (old self).accepts_fetch(reader, fetch) {
+    @is_after_fetching(old self, fetch)
+  } else {
+    identical(self, old self)
+  }
+
   if not @accepts_fetch(reader, fetch) { return }
   @refresh(fetch.pages.edits)
   @fetch_count += 1
@@ -187,6 +237,9 @@ pub fn Store.save_fetch(edit self, reader: ReaderId, fetch: Fetch) {
 }
 
 fn Store.refresh(edit self, edits: [Edit]) {
+  proved require @repairs_gaps
+  claim @has_refreshed(old self, edits)
+
   for made in edits {
     if @has_copy(made) { continue }
     @refreshed.push(made)
@@ -194,25 +247,106 @@ fn Store.refresh(edit self, edits: [Edit]) {
   }
 }
 
+pub spec fn Store.repair(self, log: LogId) -> Repair? {
+  if @leases.get(log) is some(lease) and lease.repair is some(boxed) { boxed.value } else { none }
+}
+
 pub spec fn Store.is_same_progress_as(self, before: Store) -> Bool {
-  @applied == before.applied and @gaps == before.gaps and every log: LogId {
-    @position(log) == before.position(log) and @is_finished(log) == before.is_finished(log)
+  @repairs_gaps == before.repairs_gaps
+    and @applied == before.applied
+    and @gaps == before.gaps
+    and @refreshed == before.refreshed
+    and @skipped == before.skipped
+    and identical(@copies, before.copies)
+    and every log: LogId { @is_same_in(before, log) }
+}
+
+pub spec fn Store.is_same_in(self, before: Store, log: LogId) -> Bool {
+  @position(log) == before.position(log)
+    and @is_finished(log) == before.is_finished(log)
+    and @repair(log) == before.repair(log)
+}
+
+pub spec fn Store.has_moved_only(self, before: Store, moved: LogId) -> Bool {
+  @repairs_gaps == before.repairs_gaps and before.leases.has(moved) and every log: LogId {
+    @leases.has(log) == before.leases.has(log) and (log == moved or @is_same_in(before, log))
   }
 }
 
 pub spec fn Store.is_after_saving(self, before: Store, batch: Batch) -> Bool {
   gap = Gap { log: batch.log, from: batch.from, to: batch.start }
-  before.leases.has(batch.log)
+  needs_repair = @repairs_gaps and batch.from < batch.start
+  @has_moved_only(before, batch.log)
     and not before.is_finished(batch.log)
+    and not before.is_under_repair(batch.log)
     and before.position(batch.log) == batch.from
-    and @applied == before.applied + batch.edits
+    and @has_passed_edits(before, batch)
+    and @refreshed == before.refreshed
     and @gaps == (if batch.from < batch.start { before.gaps + [gap] } else { before.gaps })
     and @position(batch.log) == batch.start + batch.edits.size
-    and @is_finished(batch.log) == batch.is_last
-    and every log: LogId {
-      @leases.has(log) == before.leases.has(log)
-        and (log == batch.log
-          or (@position(log) == before.position(log)
-            and @is_finished(log) == before.is_finished(log)))
+    and @is_finished(batch.log) == (batch.is_last and not needs_repair)
+    and @repair(batch.log) == if needs_repair { Repair { up_to: batch.log_size } } else { none }
+}
+
+// Each of the batch's edits was skipped if its page's copy had got that far, and otherwise applied.
+pub spec fn Store.has_passed_edits(self, before: Store, batch: Batch) -> Bool {
+  end = batch.start + batch.edits.size
+  @applied == before.applied + batch.edits.filter(made => not before.has_copy(made))
+    and @has_skipped(before, batch.log, batch.start, end)
+    and (every skip: Skip {
+      if skip.log == batch.log and batch.start <= skip.at < end {
+        @skipped[before.skipped.size..].has(skip)
+          == before.has_copy(batch.edits[skip.at - batch.start])
+      }
+    })
+    and @applied.size + @skipped.size
+      == before.applied.size + before.skipped.size + batch.edits.size
+    and promises.copies_are_kept(before, self)
+    and if @repairs_gaps {
+      every made in batch.edits { @has_copy(made) }
+    }
+}
+
+// Any new skips are at rising positions in `from..to` of the log.
+pub spec fn Store.has_skipped(self, before: Store, log: LogId, from: Int, to: Int) -> Bool {
+  first = before.skipped.size
+  first <= @skipped.size
+    and @skipped[..first] == before.skipped
+    and every i in first..@skipped.size {
+      @skipped[i].log == log
+        and from <= @skipped[i].at < to
+        and every earlier in first..i { @skipped[earlier].at < @skipped[i].at }
+    }
+}
+
+pub spec fn Store.is_after_fetching(self, before: Store, fetch: Fetch) -> Bool {
+  (from, up_to) = (before.position(fetch.log), fetch.repair.up_to)
+  @has_moved_only(before, fetch.log)
+    and before.repair(fetch.log) == fetch.repair
+    and @has_refreshed(before, fetch.pages.edits)
+    and @applied == before.applied
+    and @gaps == before.gaps
+    and @is_finished(fetch.log) == before.is_finished(fetch.log)
+    and if fetch.pages.more_after is some(title) {
+      @repair(fetch.log) == Repair { up_to, after: title }
+        and @position(fetch.log) == from
+        and @skipped == before.skipped
+    } else {
+      not @is_under_repair(fetch.log)
+        and @position(fetch.log) == up_to
+        and @has_skipped(before, fetch.log, from, up_to)
+        and @skipped.size == before.skipped.size + max(0, up_to - from)
+        and every at: Size {
+          if from <= at < up_to { @skipped.has(Skip { log: fetch.log, at }) }
+        }
+    }
+}
+
+// Each page's copy has got as far as these edits, and only one that hadn't was refreshed.
+pub spec fn Store.has_refreshed(self, before: Store, edits: [Edit]) -> Bool {
+  promises.copies_are_kept(before, self)
+    and (every made in edits { @has_copy(made) })
+    and every made in @refreshed {
+      before.refreshed.has(made) or (edits.has(made) and not before.has_copy(made))
     }
 }
