@@ -125,6 +125,9 @@ pub fn Cluster.discard(edit self, id: MessageId) { _ = @in_flight.swap_remove(id
 
 fn Cluster.serve(edit self, from: ReaderId, request: Request, left_out: Set<LogId>) {
   proved require soundness.is_true_request(@feed, @store, request)
+  claim every log: LogId {
+    (old @store).leases.get(log)?.owner == from or @store.is_same_in(old @store, log)
+  }
 
   spec before = @store
   match request {

@@ -154,10 +154,6 @@ pub proof fn saving_accounts_for_edits(source: Feed, before: Store, after: Store
   require promises.nothing_is_skipped_silently(source, before)
   claim promises.nothing_is_skipped_silently(source, after)
 
-  prove every made in before.applied { after.applied.has(made) }
-  prove every skip in before.skipped { after.skipped.has(skip) }
-  prove every gap in before.gaps { after.gaps.has(gap) }
-  prove every at in batch.from..batch.start { promises.is_in_a_gap(after.gaps, batch.log, at) }
   prove every at: Size {
     if batch.start <= at < batch.start + batch.edits.size {
       after.applied.has(batch.edits[at - batch.start])
@@ -181,8 +177,6 @@ pub proof fn only_gaps_lead_to_skips(source: Feed, before: Store, after: Store, 
   claim promises.only_gaps_are_repaired(after)
 
   if after.gaps.is_empty() or not after.repairs_gaps {
-    prove before.refreshed.is_empty() and before.skipped.is_empty()
     prove every made in batch.edits { not before.has_copy(made) }
-    prove if after.skipped.size > 0 { after.skipped[0..].has(after.skipped[0]) and false }
   }
 }
