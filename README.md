@@ -45,9 +45,65 @@ has the last word.
 may be 1,000 at most, `--delay` one hour, and `--lag` and `--patience` 30 days each. The same seed
 gives the same run.
 
-The exit code is 0 if the readers caught up with every edit applied, 1 if there was a gap or they got
-stuck, 2 for bad input, 3 if a run's output couldn't be written, and 141 if the output's pipe was
-closed. `--help` exits with 0, or with 101 if it couldn't be written.
+The exit code is 0 if the readers caught up with every edit applied, 1 if they got stuck or there was
+a gap without `--repair`, 4 if they caught up after a gap with `--repair`, 2 for bad input, 3 if a
+run's output couldn't be written, and 141 if the output's pipe was closed. `--help` exits with 0, or
+with 101 if it couldn't be written.
+
+## Repairing gaps
+An edit holds its whole page. A page's *copy* is the last edit that was applied or refreshed for it,
+and the page is *stale* unless that's its latest edit. A gap can leave pages stale, so with `--repair`
+each gap puts its log under repair. The owner stops reading it, and fetches all the pages within its
+titles from the encyclopedia, `--batch` at a time. That *refreshes* each copy that's older or missing.
+Then the position jumps to where the log ended when the gap was read. The edits that it jumps over are
+*skipped*, and so is any that's read later if its page's copy is already that edit or a later one.
+
+    tmp/follow examples/eclipse.edits examples/repair.script --retention 10s --batch 2 --repair --applied
+
+From the gap on, that prints:
+
+```
+ 21.849s  r1 reports a GAP in all: 4 edits expired unread, from position 8
+ 21.849s  r1 applies from all: #13 Corona | a better photo
+ 21.849s  r1 applies from all: #14 Moon | trim the introduction
+ 24.000s  the logs so far:
+
+     log    titles  applied  status
+@    all    ..        10/20  under repair by r1; 4 lost in a gap; 1 expired unread
+|\
+o |  early  ..M         0/1  waits for all (under repair)
+| o  late   M..         0/0  waits for all (under repair)
+
+ 24.000s  fetches are resumed
+ 24.308s  r1 refreshes in all: #18 Baily's beads | add a video
+ 24.523s  r1 refreshes in all: #21 Corona | copy edit
+ 24.523s  r1 refreshes in all: #19 Moon | update the infobox
+ 24.723s  r1 refreshes in all: #20 Solar eclipse | it's over
+ 24.723s  r1 refreshes in all: #16 Sun | protect the page
+ 24.871s  r1 refreshes in all: #17 Umbra | label the diagram
+ 24.871s  r1 repairs all up to position 20
+ 25.089s  r1 finishes all
+ 25.721s  r1 begins late
+ 25.767s  r1 begins early
+ 25.859s  r1 applies from late: #22 Solar eclipse | put it in the past tense
+ 25.973s  r1 skips from early: #21 Corona | copy edit
+ 28.364s  r1 applies from early: #23 Aardvark | they slept through it
+ 28.500s  the readers have caught up:
+
+     log    titles  applied  status
+*    all    ..        10/20  finished; 4 lost in a gap; 6 skipped
+|\
+@ |  early  ..M         1/2  read by r1; 1 skipped
+| @  late   M..         1/1  read by r1
+
+23 edits: 12 applied, 7 skipped, 4 lost in gaps, 0 unread
+gap in all: 4 edits expired unread, from position 8, to Sun | Moon | Solar eclipse | Umbra
+7 pages: 7 up to date, 0 stale
+```
+
+An heir or a restarted reader carries on from the last fetch that was saved. If the readers get stuck,
+a last line names any stale pages, as in `stale: Cat | Dog`. Edits go on expiring during a repair, so
+one that takes longer than the retention can lead to another gap, and another repair.
 
 ## The two files
 Each line begins with a time, such as `200ms`, `1.5s` or `2m`. Times count from the start of the run,
@@ -66,18 +122,20 @@ The feed begins with one log, named `all`, and the readers are `r1`, `r2` and so
 | `hide LOG`, `unhide LOG` | The log is left out of every listing, or no longer is. |
 | `crash READER`, `restart READER` | It stops, or starts again knowing nothing. |
 | `disconnect READER`, `reconnect READER` | It keeps running with all its messages lost, or is back. |
+| `pause fetches`, `resume fetches` | Fetches get no answer, or do again. Both are allowed without `--repair`. |
 | `show` | The ancestry is drawn. |
 
 ## How it works
-Readers talk only to the feed and to a store, which holds a lease and a position for each started
-log. Neither of those enforces the ancestry. Twice a second, each reader (src/reader.stet):
+Readers talk only to the feed, the encyclopedia and a store, which holds a lease, a position and any
+repair for each started log. None of those enforces the ancestry. Twice a second, each reader (src/reader.stet):
 
 1. Asks for a listing, and adds it to what it knows. It asks for missing parents by name.
 2. Checks in with the store, and starts each listed log whose parents the store says are finished.
 3. Works out everyone's even share of the started logs, and claims its own. That takes over the logs
    of any peer that has been silent for 5s, or for ten times `--delay` if that's longer.
 4. Reads its logs. The store applies a batch, records any gap and moves the position in one step,
-   and only for the log's current owner.
+   and only for the log's current owner. For a log that's under repair, it fetches and saves the next
+   pages instead.
 
 A run's cost grows with its simulated time, even when nothing happens. An idle 30 days take about 15s.
 Two million edits through some 4,400 logs with 8 readers take about 8s and 530 MB. Each tick goes
@@ -87,6 +145,9 @@ every other, so the cost also grows with the square of `--readers`. 1,000 take a
 simulated minute. A long `--delay` keeps more messages in memory: at one hour, 200 readers take
 1.4 GB, and 1,000 take over 17 GB. Running out of memory ends the run with 102.
 
+`--repair` keeps track of every page, and each gap fetches all of its log's pages. Two million edits to
+as many pages take about 9s and 1.2 GB with it, and under 2s and 500 MB without.
+
 ## What's proved
 These hold after any sequence of edits, splits, merges, crashes and restarts, however messages are
 lost, repeated or reordered, and whatever listings leave out (src/promises.stet, src/cluster.stet):
@@ -94,19 +155,28 @@ lost, repeated or reordered, and whatever listings leave out (src/promises.stet,
 - A page's edits are applied in their original order. None is applied twice, and none is made up.
 - No log is started until all of its parents are finished. A split gives both new logs the old one as
   their parent, and a merge gives the new log both parents, and the titles of both.
-- A log is finished only if it's closed and its saved position is at its end.
-- Every edit before a saved position was applied or is in a recorded gap, and never both. A gap holds
-  only edits that had expired, and no edit is in two gaps.
-- A saved position never goes back, and a finished log stays finished. A message moves a log on only
-  if it's from the log's owner at the time.
+- A log is finished only if it's closed, its saved position is at its end and it isn't under repair.
+- Every edit before a saved position is just one of applied, skipped or in a recorded gap. A gap holds
+  only edits that had expired, and no edit is in two gaps or skipped twice.
+- An edit is skipped only if its page's copy is that edit or a later one. Nothing is skipped or
+  refreshed before the first gap, or in a run that doesn't repair.
+- In a run that repairs, a page's copy is the newest edit that was applied or refreshed for it, is never
+  made up and never goes back. Once the readers have caught up, no page is stale.
+- A saved position never goes back, and a finished log stays finished. A message moves a log or its
+  repair on only if it's from the log's owner at the time.
 
 These are proved of what the command concludes. Putting it into words and printing it is only tested.
 
 - Exit code 0, other than for `--help`, means that every edit parsed from EDITS was applied. So does
   having caught up with no gap. That a run with nothing wrong does exit with 0 is only tested.
-- An edit is in one of the summary's gaps exactly when it has expired and wasn't applied, even if the
-  readers got stuck before it.
-- The summary's counts of applied, lost and unread edits are right, and add up to the edits made.
+- Exit code 4 means that the readers caught up, there was a gap, and no page is stale.
+  That every such run with `--repair` exits with 4 is only tested.
+- An edit is in one of the summary's gaps exactly when it has expired and wasn't applied or skipped,
+  even if the readers got stuck before it.
+- The summary's counts of applied, skipped, lost and unread edits are right, and add up to the edits
+  made.
+- The pages that are called stale are exactly those that are, in title order. The count of all the
+  pages is only tested.
 - The pages named for a gap are exactly those that lost an edit in it.
 - A waiting log's blockers are exactly its unfinished parents, and the lack of a working reader or
   else of one that has seen it listed. What a crashed or disconnected reader saw doesn't count.
@@ -130,17 +200,21 @@ And these are proved of single steps:
   every one that it knows to be ready and doesn't know to have been started.
 - The feed lists any log that's open or asked for by name, unless the network leaves it out. A read
   never returns an edit that has expired.
+- A fetch returns the next pages within the titles that it's given, in order and with none passed over,
+  each with its latest edit, and no more than it's asked for. That it fills its batch is only tested.
 
 ## What's only tested
 The proofs don't say that the readers get anywhere. It's only tested that they catch up once faults
-stop, inherit a crashed peer's logs and settle on even shares, that only one of two rival claims
-wins, and when a run is called stuck. So are the simulated clock and network, including that each
-edit is made at its time. Random runs check that, even with no patience, a run isn't called stuck if
-a reader is working, no message is lost, and no log is hidden or omitted.
+stop, end their repairs, inherit a crashed peer's logs and settle on even shares, that only one of two
+rival claims wins, and when a run is called stuck. So are the simulated clock and network, including
+that each edit is made at its time and that paused fetches get no answer. Random runs check that, even
+with no patience, a run isn't called stuck if a reader is working, no message is lost, no log is hidden
+or omitted, and fetches aren't paused.
 
 Besides fixed cases, random runs check each printed event, the last picture's rows and the summary
-against the spec (src/report.tests). Others take away a waiting log's blockers, and check that it
-starts just then (src/status.tests). The lines of the drawing are checked only on fixed cases.
+against the spec, with and without repairs (src/report.tests). Others take away a waiting log's
+blockers, and check that it starts just then (src/status.tests). The lines of the drawing are checked
+only on fixed cases.
 
 Indexes and arithmetic that aren't proved safe are checked at run time, and so is that some open log
 holds each edit's title. The proofs don't rule out a panic there, or a run that never ends.

@@ -30,6 +30,13 @@ expect_text out 'gap in all: 1 edit expired unread, from position 0, to Moth'
 expect_exit 4 "$PROGRAM" edits script --retention 25s --repair
 expect_text out '1 page: 1 up to date, 0 stale'
 
+# The repair that README.md shows.
+examples=$(dirname "$0")/../examples
+expect_exit 4 "$PROGRAM" "$examples/eclipse.edits" "$examples/repair.script" \
+  --retention 10s --batch 2 --repair --applied
+expect_text out '24.871s  r1 repairs all up to position 20'
+expect_text out '23 edits: 12 applied, 7 skipped, 4 lost in gaps, 0 unread'
+
 # The latest time is allowed in both files, and the run goes on past it.
 echo '30d Moth' > last_edit
 echo '30d split all at M into a m' > last_step
