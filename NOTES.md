@@ -1,7 +1,11 @@
 # Notes
 
 ## Open questions about the spec
-None.
+- **Should a repair fetch a page again if it's edited after its fetch?** The ticket has a repair jump to
+  where its log ended at the last fetch. That would pass over such an edit and leave its page stale for
+  good, against rules 4 and 10. So the jump stops at the first such edit, and the log is read from
+  there. If that edit has expired by then, there's still a second gap and a second repair. Fetching
+  those pages again would avoid that, but a repair of a busy log might then never end.
 
 ## Rules that must always hold
 1. A page's edits are applied in the order in which they were made, and none is applied twice.
@@ -26,6 +30,8 @@ None.
 10. With `--repair`, no page is stale once the readers have caught up, whatever was lost, delayed or
     repeated, and whoever crashed.
 11. A page's copy never goes back to an older edit.
+12. A repair always jumps at least to where its log ended when the gap was read.
+13. An edit that a repair jumped over is never reported in a gap, even if it had expired.
 
 ## Other rules
 - Nothing is replayed after a crash, since readers save edits and their position in one step. The
@@ -45,6 +51,9 @@ None.
 - A gap is reported by the reader that reaches it. The summary counts and lists the gaps that no
   reader reached too, after the others.
 - A fetch is saved only in the repair that asked for it, so a late one can't end a later repair.
+- A repair jumps to where its log ended when its last fetch was answered, whoever ends it, unless it
+  missed an edit before that. Then it jumps to the first that it missed. It misses an edit, even a new
+  page's first, that's made after the answer to the fetch that went through that title.
 - A repair doesn't finish a closed log. The next read does, as usual.
 - Until a repair ends, the edits that it would jump over aren't skipped. If the run is stuck there,
   they're unread, or in a gap if they've expired.
