@@ -1,6 +1,6 @@
 // The feed, the store, the readers and the messages between them, with a method for each thing that
 // can happen. The caller chooses the order, and may deliver a message late, often or never.
-import ./encyclopedia { Encyclopedia }
+import ./encyclopedia { Encyclopedia, first_missed }
 import ./feed { Edit, Feed, LogId }
 import ./messages { Reply, Request }
 import ./promises
@@ -137,7 +137,10 @@ fn Cluster.serve(edit self, from: ReaderId, request: Request, left_out: Set<LogI
     }
     :fetch(log, repair) => {
       pages = @encyclopedia.fetch(@feed.logs[log].titles, repair.after, @config.batch_size)
-      @send(from, :reply(:fetched(Fetch { log, repair, pages })))
+
+      // To jump over an edit that the repair has missed would leave its page stale.
+      up_to = first_missed(@feed.logs[log].edits, repair.up_to, repair.after)
+      @send(from, :reply(:fetched(Fetch { log, repair, pages, up_to })))
     }
     :check_in => {
       @store.check_in(from, @feed.now)

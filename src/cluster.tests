@@ -97,3 +97,75 @@ test "a restarted reader knows nothing, but resumes its log" {
   cluster.take_calm_round()
   expect cluster.store.leases[0] == store.Lease { owner: 0, term: 1, position: 2 }
 }
+
+fn Cluster.deliver_oldest(edit self) {
+  id = @in_flight.keys().min() else panic("a message is in flight")
+  @deliver(id, left_out: Set())
+  @discard(id)
+}
+
+// Delivers the messages, and those that they lead to, until one more fetch has been saved.
+fn Cluster.save_next_fetch(edit self) {
+  saved_before = @store.fetch_count
+  while @store.fetch_count == saved_before { @deliver_oldest() }
+}
+
+// Three edits have expired. The repair has saved its fetch of Bee, and has Dog and Fox to go.
+fn partly_repaired() -> Cluster {
+  var cluster = Cluster(Config {
+    reader_count: 1,
+    batch_size: 1,
+    retention: 10s,
+    lease_time: 3s,
+    repairs_gaps: true,
+  })
+
+  for _ in 0..4 { cluster.take_calm_round() }
+  for page in ["Bee", "Dog", "Fox"] { cluster.publish(page, "") }
+  cluster.advance(1m)
+  cluster.tick(0)
+  cluster.save_next_fetch()
+  expect cluster.store.leases[0].repair?.value == store.Repair { up_to: 3, after: "Bee" }
+  cluster
+}
+
+test "a repair jumps over the edits to pages that it has yet to fetch, whoever ends it" {
+  var cluster = partly_repaired()
+  cluster.publish("Dog", "")
+  cluster.save_next_fetch()
+  cluster.publish("Fox", "")
+  cluster.advance(2m)
+  if each(false, true) { cluster.restart(0) }
+  cluster.take_calm_round()
+  expect cluster.is_caught_up()
+    and cluster.tally() == Tally { applied: 0, skipped: 2, lost: 3, unread: 0 }
+  audit.expect_no_page_is_stale(cluster)
+}
+
+test "a repair stops short of an edit that it missed, which is then read or repaired" {
+  var cluster = partly_repaired()
+  for page in ["Dog", each("Bee", "Ant"), "Fox"] { cluster.publish(page, "") }
+  for _ in 0..2 { cluster.save_next_fetch() }
+  expect cluster.store.leases[0] == store.Lease { owner: 0, term: 1, position: 4 }
+
+  (read_at, tally) = each(
+    (1m, Tally { applied: 1, skipped: 2, lost: 3, unread: 0 }),
+    (2m, Tally { applied: 0, skipped: 1, lost: 5, unread: 0 }),
+  )
+  cluster.advance(read_at)
+  cluster.take_calm_round()
+  expect cluster.is_caught_up() and cluster.tally() == tally
+  audit.expect_no_page_is_stale(cluster)
+}
+
+test "a repair doesn't jump over an edit that's made while its last answer is on its way" {
+  var cluster = partly_repaired()
+  cluster.save_next_fetch()
+  while not cluster.in_flight.any((_, message) => message.body is :reply(:fetched(_))) {
+    cluster.deliver_oldest()
+  }
+
+  cluster.publish("Fox", "")
+  cluster.save_next_fetch()
+  expect cluster.store.leases[0] == store.Lease { owner: 0, term: 1, position: 3 }
+}

@@ -54,7 +54,7 @@ test "a log under repair is fetched, at once and at each tick, and isn't read" {
   expect reader.receive(:lease(0, began)) == [:fetch(0, first)]
   expect reader.tick() == [:check_in, :list(Set()), :fetch(0, first)]
 
-  answer = Fetch { log: 0, repair: first, pages: Pages { edits: [], more_after: "Bee" } }
+  answer = Fetch { log: 0, repair: first, pages: Pages { edits: [], more_after: "Bee" }, up_to: 9 }
   expect reader.receive(:fetched(answer)) == [:save_fetch(answer)]
   moved_on = Reply.lease(0, Lease { ..began, repair: Box.of(second) })
   expect reader.receive(moved_on) == [:fetch(0, second)]

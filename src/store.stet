@@ -17,12 +17,12 @@ pub data Lease {
 
 // How far a repair has got. No two repairs of a log have the same `up_to`.
 pub data Repair {
-  up_to: Size,          // Where the position jumps to at the end.
+  up_to: Size,          // The position will jump at least this far. Each fetch may move it on.
   after: Text? = none,  // The last title that has been fetched and saved.
 }
 
-// Some pages, and the state of the repair that asked for them.
-pub data Fetch { log: LogId, repair: Repair, pages: Pages }
+// Some pages, the state of the repair that asked for them, and its `up_to` once they're saved.
+pub data Fetch { log: LogId, repair: Repair, pages: Pages, up_to: Size }
 
 // Whether this is a later state of a log's lease than `other`. None of these fields goes back.
 pub fn Lease.is_newer_than(self, other: Lease) -> Bool {
@@ -226,7 +226,7 @@ pub fn Store.save_fetch(edit self, reader: ReaderId, fetch: Fetch) {
   @fetch_count += 1
 
   edit lease = @leases[fetch.log]
-  up_to = fetch.repair.up_to
+  up_to = fetch.up_to
   if fetch.pages.more_after is some(title) {
     lease.repair = Box.of(Repair { up_to, after: title })
   } else {
@@ -320,7 +320,7 @@ pub spec fn Store.has_skipped(self, before: Store, log: LogId, from: Int, to: In
 }
 
 pub spec fn Store.is_after_fetching(self, before: Store, fetch: Fetch) -> Bool {
-  (from, up_to) = (before.position(fetch.log), fetch.repair.up_to)
+  (from, up_to) = (before.position(fetch.log), fetch.up_to)
   @has_moved_only(before, fetch.log)
     and before.repair(fetch.log) == fetch.repair
     and @has_refreshed(before, fetch.pages.edits)

@@ -63,7 +63,8 @@ fn under_repair() -> Store {
 
 fn fetched(take repair: Repair, page: Str, number: Size, is_last: Bool) -> Fetch {
   edits: List<Edit> = [Edit { number, at: 0s, page, summary: "" }]
-  Fetch { log: 0, repair, pages: Pages { edits, more_after: if is_last { none } else { page } } }
+  pages = Pages { edits, more_after: if is_last { none } else { page } }
+  Fetch { log: 0, repair, pages, up_to: repair.up_to }
 }
 
 test "a log with a gap isn't finished or read further until it's repaired" {
@@ -92,6 +93,18 @@ test "an heir carries on from the last saved fetch, and the last one makes the p
   expect store.leases[0] == Lease { owner: 2, term: 2, position: 4 } and store.fetch_count == 2
   expect store.refreshed.map(e => e.number) == [3, 2] and store.applied.map(e => e.number) == [1]
   expect store.skipped == [Skip { log: 0, at: 2 }, Skip { log: 0, at: 3 }]
+}
+
+test "each fetch can take the jump further, but nothing is jumped over until the last" {
+  var store = under_repair()
+  store.save_fetch(1, Fetch { ..fetched(Repair { up_to: 4 }, "A", 4, is_last: false), up_to: 5 })
+  rest = Repair { up_to: 5, after: "A" }
+  expect store.leases[0] == Lease { owner: 1, term: 1, position: 2, repair: Box.of(rest) }
+  expect store.skipped.is_empty()
+
+  store.save_fetch(1, Fetch { ..fetched(rest, "B", 5, is_last: true), up_to: 6 })
+  expect store.leases[0] == Lease { owner: 1, term: 1, position: 6 }
+  expect store.skipped.map(skip => skip.at) == [2, 3, 4, 5]
 }
 
 test "a fetch refreshes only a copy that's older" {
