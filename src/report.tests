@@ -242,11 +242,13 @@ fn Onlooker.refresh(edit self, log: Int, number: Str, page: Str) {
   @logs[log].last_refreshed = page
 }
 
-// By now the copies make up for every edit before the new position, even those in a gap.
+// By now the copies make up for every edit before the new position, even those in a gap. They don't
+// for the next edit, which was either missed or made after the last fetch was answered.
 fn Onlooker.end_repair(edit self, log: Int, position: Int) {
   followed = copy @logs[log]
   expect followed.is_under_repair and position >= followed.position
-  expect @scene.logs[log].edits[..position].all(made => @has_copy(made))
+  made_edits = @scene.logs[log].edits
+  expect position == (made_edits.find_where(made => not @has_copy(made)) else made_edits.size)
   skipped = followed.skipped + position - followed.position
   @logs[log] = Followed { owner: followed.owner, position, lost: followed.lost, skipped }
 }

@@ -82,7 +82,24 @@ def check_run(pages, parents, retention, repair=False):
     return lost
 
 
+# Ten edits a second to 2,000 pages, with fetches paused for the first five minutes of a repair. The
+# fetches then take less than the retention, so one repair is enough.
+def check_long_repair():
+    with open("edits", "w") as file:
+        for number in range(9000):
+            print(f"{number * 100}ms {title(rng.randrange(2000))}", file=file)
+    with open("script", "w") as file:
+        print("200s crash r1\n200s pause fetches\n280s restart r1\n580s resume fetches", file=file)
+    options = "--readers 1 --retention 60s --loss 0 --repair"
+    command = [os.environ["PROGRAM"], "edits", "script", *options.split()]
+    run = subprocess.run(command, capture_output=True, text=True)
+    assert run.returncode == 4 and run.stdout.endswith(" 0 stale\n"), run.stderr
+    [position] = re.findall(r"repairs all up to position (\d+)", run.stdout)
+    assert int(position) > 5800 and run.stdout.count("reports a GAP") == 1
+
+
 pages, parents = write_edits(), write_script()
 assert check_run(pages, parents, retention="24h") == 0
 assert check_run(pages, parents, retention="4s") > 0
 assert check_run(pages, parents, retention="4s", repair=True) > 0
+check_long_repair()
