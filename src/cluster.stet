@@ -49,6 +49,7 @@ pub type Cluster {
   claim promises.only_real_edits_are_refreshed(@feed, @store)
   claim every method { promises.progress_is_kept(old @store, @store) }
   claim every method { promises.copies_are_kept(old @store, @store) }
+  claim every method { promises.repairs_jump_far_enough(old @store, @store) }
 
   // The rest are what it takes to prove those.
   claim soundness.ancestors_are_finished(@feed, @store)

@@ -246,6 +246,7 @@ pub fn Feed.first_kept(self, log: LogId, from: Size) -> Size {
 pub fn Feed.read(self, log: LogId, from: Size, max_edits: Int) -> Batch {
   require log < @logs.size, from <= @logs[log].edits.size, max_edits >= 1
   claim result.log == log and result.from == from and @is_true_batch(result)
+  claim result.log_size == @logs[log].edits.size
 
   // An edit that has expired can't be read.
   claim every made in result.edits { @now - made.at < @retention }

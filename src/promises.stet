@@ -178,6 +178,20 @@ pub spec fn progress_is_kept(before: Store, after: Store) -> Bool {
   }
 }
 
+// A repair jumps over nothing until it ends, and then goes at least as far as it ever meant to. It
+// begins by meaning to go to where the log ended when the gap was read (Store.is_after_saving).
+pub spec fn repairs_jump_far_enough(before: Store, after: Store) -> Bool {
+  every log: LogId {
+    if before.repair(log) is some(earlier) {
+      if after.repair(log) is some(later) {
+        later.up_to >= earlier.up_to and after.position(log) == before.position(log)
+      } else {
+        after.position(log) >= earlier.up_to
+      }
+    }
+  }
+}
+
 pub spec fn is_made_from(made: Edit, planned: [PlannedEdit], number: Int) -> Bool {
   0 <= number < planned.size
     and made.number == number
