@@ -372,6 +372,14 @@ test "the timeline keeps the rules, and the picture and the summary agree with i
   _ = expect_true_story(scenes.random_scene(seed, repairs_gaps: each(false, true)))
 }
 
+// With a gap at every read and a slow fetch for each page, many edits are made during a repair.
+test "the timeline keeps the rules when repairs miss edits" (seed: u32) {
+  var scene = scenes.random_scene(seed, repairs_gaps: true)
+  faults = Faults { delay: 400ms, repeats: 20 }
+  scene.settings = Settings { ..scene.settings, batch_size: 1, retention: each(0s, 1s), faults }
+  _ = expect_true_story(scene)
+}
+
 test "one working reader is enough to catch up, once nothing is hidden or paused" (seed: u32) {
   var scene = scenes.random_scene(seed, repairs_gaps: each(false, true))
   reader = "r{1 + seed % scene.settings.reader_count}"
