@@ -55,55 +55,60 @@ An edit holds its whole page. A page's *copy* is the last edit that was applied 
 and the page is *stale* unless that's its latest edit. A gap can leave pages stale, so with `--repair`
 each gap puts its log under repair. The owner stops reading it, and fetches all the pages within its
 titles from the encyclopedia, `--batch` at a time. That *refreshes* each copy that's older or missing.
-Then the position jumps to where the log ended when the gap was read. The edits that it jumps over are
-*skipped*, and so is any that's read later if its page's copy is already that edit or a later one.
+Then the position jumps to where the log ended when the last fetch was answered. The edits that it jumps
+over are *skipped*, even if they've expired, and so is any that's read later if its page's copy is
+already that edit or a later one.
 
     tmp/follow examples/eclipse.edits examples/repair.script --retention 10s --batch 2 --repair --applied
 
-From the gap on, that prints:
+Here #21 is made during the repair, and is jumped over too. From the gap on, that prints:
 
 ```
- 21.849s  r1 reports a GAP in all: 4 edits expired unread, from position 8
- 21.849s  r1 applies from all: #13 Corona | a better photo
- 21.849s  r1 applies from all: #14 Moon | trim the introduction
+ 21.797s  r1 reports a GAP in all: 4 edits expired unread, from position 8
+ 21.797s  r1 applies from all: #13 Corona | a better photo
+ 21.797s  r1 applies from all: #14 Moon | trim the introduction
+ 23.000s  all splits at M into early and late
  24.000s  the logs so far:
 
      log    titles  applied  status
-@    all    ..        10/20  under repair by r1; 4 lost in a gap; 1 expired unread
+@    all    ..        10/21  under repair by r1; 4 lost in a gap; 1 expired unread
 |\
-o |  early  ..M         0/1  waits for all (under repair)
-| o  late   M..         0/0  waits for all (under repair)
+o |  early  ..M         0/0  waits for all (under repair) and a listing that shows it
+| o  late   M..         0/0  waits for all (under repair) and a listing that shows it
 
- 24.000s  fetches are resumed
- 24.308s  r1 refreshes in all: #18 Baily's beads | add a video
- 24.523s  r1 refreshes in all: #21 Corona | copy edit
- 24.523s  r1 refreshes in all: #19 Moon | update the infobox
- 24.723s  r1 refreshes in all: #20 Solar eclipse | it's over
- 24.723s  r1 refreshes in all: #16 Sun | protect the page
- 24.871s  r1 refreshes in all: #17 Umbra | label the diagram
- 24.871s  r1 repairs all up to position 20
- 25.089s  r1 finishes all
- 25.721s  r1 begins late
- 25.767s  r1 begins early
- 25.859s  r1 applies from late: #22 Solar eclipse | put it in the past tense
- 25.973s  r1 skips from early: #21 Corona | copy edit
- 28.364s  r1 applies from early: #23 Aardvark | they slept through it
+ 25.000s  fetches are resumed
+ 25.304s  r1 refreshes in all: #18 Baily's beads | add a video
+ 25.456s  r1 refreshes in all: #21 Corona | copy edit
+ 25.456s  r1 refreshes in all: #19 Moon | update the infobox
+ 25.622s  r1 refreshes in all: #22 Solar eclipse | put it in the past tense
+ 25.622s  r1 refreshes in all: #16 Sun | protect the page
+ 25.865s  r1 refreshes in all: #17 Umbra | label the diagram
+ 25.865s  r1 repairs all up to position 21
+ 26.349s  r1 finishes all
+ 27.265s  r1 begins late
+ 27.284s  r1 begins early
+ 27.451s  r1 skips from late: #22 Solar eclipse | put it in the past tense
+ 28.373s  r1 applies from early: #23 Aardvark | they slept through it
  28.500s  the readers have caught up:
 
      log    titles  applied  status
-*    all    ..        10/20  finished; 4 lost in a gap; 6 skipped
+*    all    ..        10/21  finished; 4 lost in a gap; 7 skipped
 |\
-@ |  early  ..M         1/2  read by r1; 1 skipped
-| @  late   M..         1/1  read by r1
+@ |  early  ..M         1/1  read by r1
+| @  late   M..         0/1  read by r1; 1 skipped
 
-23 edits: 12 applied, 7 skipped, 4 lost in gaps, 0 unread
+23 edits: 11 applied, 8 skipped, 4 lost in gaps, 0 unread
 gap in all: 4 edits expired unread, from position 8, to Sun | Moon | Solar eclipse | Umbra
 7 pages: 7 up to date, 0 stale
 ```
 
 An heir or a restarted reader carries on from the last fetch that was saved. If the readers get stuck,
-a last line names any stale pages, as in `stale: Cat | Dog`. Edits go on expiring during a repair, so
-one that takes longer than the retention can lead to another gap, and another repair.
+a last line names any stale pages, as in `stale: Cat | Dog`.
+
+A repair *misses* an edit that's made after it has fetched its way past that title. To jump over one
+would leave its page stale, so the jump stops at the first, and the log is read from there. That edit
+may have expired if the fetching, from its first answer on, took as long as the retention. Then
+there's another gap, and another repair. A wait before the first answer does no such harm.
 
 ## The two files
 Each line begins with a time, such as `200ms`, `1.5s` or `2m`. Times count from the start of the run,
@@ -162,6 +167,8 @@ lost, repeated or reordered, and whatever listings leave out (src/promises.stet,
   refreshed before the first gap, or in a run that doesn't repair.
 - In a run that repairs, a page's copy is the newest edit that was applied or refreshed for it, is never
   made up and never goes back. Once the readers have caught up, no page is stale.
+- A repair jumps over nothing until it ends, and then at least to where its log ended when the gap was
+  read. An edit that it jumped over is skipped, and so is never in a gap.
 - A saved position never goes back, and a finished log stays finished. A message moves a log or its
   repair on only if it's from the log's owner at the time.
 
@@ -202,6 +209,9 @@ And these are proved of single steps:
   never returns an edit that has expired.
 - A fetch returns the next pages within the titles that it's given, in order and with none passed over,
   each with its latest edit, and no more than it's asked for. That it fills its batch is only tested.
+- The answer to a fetch moves the repair's jump on to the log's end, or else to the first edit that's
+  to a title which earlier fetches had passed. That a whole repair therefore stops short only at an
+  edit that it missed is only tested.
 
 ## What's only tested
 The proofs don't say that the readers get anywhere. It's only tested that they catch up once faults

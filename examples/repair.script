@@ -4,7 +4,7 @@
 8s   crash r2
 8s   crash r3
 8s   pause fetches
-21s  split all at M into early late
 21s  restart r1
+23s  split all at M into early late
 24s  show
-24s  resume fetches
+25s  resume fetches

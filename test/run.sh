@@ -34,8 +34,8 @@ expect_text out '1 page: 1 up to date, 0 stale'
 examples=$(dirname "$0")/../examples
 expect_exit 4 "$PROGRAM" "$examples/eclipse.edits" "$examples/repair.script" \
   --retention 10s --batch 2 --repair --applied
-expect_text out '24.871s  r1 repairs all up to position 20'
-expect_text out '23 edits: 12 applied, 7 skipped, 4 lost in gaps, 0 unread'
+expect_text out '25.865s  r1 repairs all up to position 21'
+expect_text out '23 edits: 11 applied, 8 skipped, 4 lost in gaps, 0 unread'
 
 # The latest time is allowed in both files, and the run goes on past it.
 echo '30d Moth' > last_edit
