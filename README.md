@@ -167,15 +167,15 @@ lost, repeated or reordered, and whatever listings leave out (src/promises.stet,
   refreshed before the first gap, or in a run that doesn't repair.
 - In a run that repairs, a page's copy is the newest edit that was applied or refreshed for it, is never
   made up and never goes back. Once the readers have caught up, no page is stale.
-- A repair jumps over nothing until it ends, and then at least to where its log ended when the gap was
-  read. An edit that it jumped over is skipped, and so is never in a gap.
-- A saved position never goes back, and a finished log stays finished. A message moves a log or its
-  repair on only if it's from the log's owner at the time.
+- A repair jumps over nothing until it ends. An edit that it jumps over is skipped, and is never in a
+  gap. How far it jumps is only partly proved (see the last rule below).
+- A saved position never goes back, and a finished log stays finished. Only the reader that owns a log
+  at the time can move its position or its repair on.
 
 These are proved of what the command concludes. Putting it into words and printing it is only tested.
 
-- Exit code 0, other than for `--help`, means that every edit parsed from EDITS was applied. So does
-  having caught up with no gap. That a run with nothing wrong does exit with 0 is only tested.
+- If the readers catch up with no gap, or a run exits with 0, every edit taken from EDITS was applied.
+  That a run with nothing wrong does exit with 0 is only tested.
 - Exit code 4 means that the readers caught up, there was a gap, and no page is stale.
   That every such run with `--repair` exits with 4 is only tested.
 - An edit is in one of the summary's gaps exactly when it has expired and wasn't applied or skipped,
@@ -185,33 +185,34 @@ These are proved of what the command concludes. Putting it into words and printi
 - The pages that are called stale are exactly those that are, in title order. The count of all the
   pages is only tested.
 - The pages named for a gap are exactly those that lost an edit in it.
-- A waiting log's blockers are exactly its unfinished parents, and the lack of a working reader or
-  else of one that has seen it listed. What a crashed or disconnected reader saw doesn't count.
+- A waiting log is shown with exactly what's blocking it: each unfinished parent, and that no reader is
+  working, or that no working reader has seen it listed. A crashed or disconnected one isn't working.
 - A started, unfinished log is called held exactly when it has an owner. Its holder is that owner, and
   is called crashed or disconnected exactly when it's out of action. Which reader an unclaimed log
   is waiting for is only tested.
 - Each option's value is copied into the run's plan. What it then does is only tested.
 - No run begins with a time or an option that's past its limit. That the limits themselves are
   allowed, and what a refusal says, are only tested.
-- Unless a file is refused, each of its lines that isn't blank or a comment is taken as a line of its
-  own, with no CR or LF in it. That cutting the file into lines drops nothing and numbers them rightly
-  is only tested, and so is what each line is taken to mean.
+- Each line that isn't blank or a comment is used as a line of its own, or the file is refused. It's
+  proved that no line runs on into the next, and that none is dropped along with the blanks and
+  comments. The rest is only tested: that every line is found and rightly numbered, and that each
+  becomes the edit or the step of the script that it describes.
 
 And these are proved of single steps:
 
-- In the shares that a reader works out from a roster, each live reader has one share. If there is
-  one, each started, unfinished log is in exactly one share, and no other log is in any. The shares
-  differ by at most one log, and a reader claims only logs from its own. Working them out ends,
-  and never panics.
+- When a reader shares out the logs, each started, unfinished log goes to exactly one live reader, if
+  any is live, and no other log goes to anyone. The shares differ by at most one log, and a reader
+  claims only logs from its own. Working them out ends, and never panics.
 - A reader believes that a log is finished only on the store's word. Its list of logs to start has
   every one that it knows to be ready and doesn't know to have been started.
 - The feed lists any log that's open or asked for by name, unless the network leaves it out. A read
   never returns an edit that has expired.
 - A fetch returns the next pages within the titles that it's given, in order and with none passed over,
   each with its latest edit, and no more than it's asked for. That it fills its batch is only tested.
-- The answer to a fetch moves the repair's jump on to the log's end, or else to the first edit that's
-  to a title which earlier fetches had passed. That a whole repair therefore stops short only at an
-  edit that it missed is only tested.
+- A repair jumps to where its log ended at the last fetch, or else to the first edit that it missed,
+  and always at least to where the log ended when the gap was read. It's proved that a read gives the
+  log's true end, that the search for a missed edit finds the first, and that a repair never stops
+  short of a position that it was given. That it's given the right ones is only tested.
 
 ## What's only tested
 The proofs don't say that the readers get anywhere. It's only tested that they catch up once faults
