@@ -1,5 +1,6 @@
 import random
 import ./audit
+import ./script { Step }
 
 const calm = Settings { reader_count: 2, batch_size: 3, retention: 1h, faults: Faults {}, seed: 1 }
 const rough = Faults { delay: 800ms, loss: 25, repeats: 25, lag: 4s, omissions: 50 }
@@ -175,4 +176,69 @@ test "restarting a reader that's running wipes its memory" {
   expect simulation.cluster.readers[0]?.known.parents.size == 1
   simulation.perform(:restart(0))
   expect simulation.cluster.readers[0]?.known.parents.size == 0
+}
+
+// The steps by which a reader drops out again and again until `end`, and is then back. It's never
+// up for more than three leases. It may be down for too short a time to miss a tick, or for a long
+// one.
+fn dropouts(id: ReaderId, lease: Duration, end: Duration, edit rng: random.Rng) -> List<Step> {
+  (gone, back) =
+    [(Action.crash(id), Action.restart(id)), (:disconnect(id), :reconnect(id))][rng.below(2)]
+  up = lease * [1, 4, 6, 9, 20, 80, 300][rng.below(7)] / 100
+  down = lease * [0, 1, 4, 6, 20, 76, 98, 110, 450][rng.below(9)] / 100
+
+  var steps = List<Step>(), at = lease * (200 + rng.below(400)) / 100
+  while at < end {
+    steps.push(Step { at, action: gone })
+    steps.push(Step { at: min(at + down, end), action: back })
+    at += down + up
+  }
+
+  steps
+}
+
+// How many unfinished logs each reader holds.
+fn Simulation.share_sizes(self) -> List<Int> {
+  List.filled_by(@cluster.readers.size, id => {
+    @cluster.store.leases.count((_, lease) => lease.owner == id and not lease.is_finished)
+  })
+}
+
+test "however its peers keep dropping out, a healthy reader gets their logs until they stay up" (
+  seed: u32,
+) {
+  var rng = random.new(seed)
+  faults = Faults { delay: [0s, 100ms, 600ms][rng.below(3)], repeats: 20 }
+  (lease, reader_count) = (lease_time(faults), 2 + rng.below(3))
+  (healthy, end) = (rng.below(reader_count), lease * 40)
+  pages = ["Ant", "Moth", "Zebra"]
+  planned =
+    List.filled_by(200, i => PlannedEdit { at: end * i / 200, page: pages[i % 3], summary: "" })
+  settings = Settings { reader_count, batch_size: 2, retention: lease * 12, faults, seed }
+  var simulation = Simulation(settings, planned)
+  log_count = 1 + rng.below(3)
+  for split in [Action.split(0, "M"), :split(2, "T")][..log_count - 1] { simulation.perform(split) }
+
+  var steps = List.filled_by(200, i => Step { at: end * i / 200, action: :show })
+  for id in 0..reader_count {
+    if id != healthy { steps.append(dropouts(id, lease, end, edit rng)) }
+  }
+
+  var time_with_every_log = 0s
+  for step in steps.sorted_by(each_step => each_step.at) {
+    if simulation.share_sizes()[healthy] == log_count {
+      time_with_every_log += step.at - simulation.now()
+    }
+
+    simulation.run_to(step.at)
+    simulation.perform(step.action)
+  }
+
+  expect time_with_every_log > end / 2
+
+  simulation.run_to(end + lease * 6)
+  audit.expect_rules_hold(simulation.cluster)
+  expect simulation.cluster.store.applied.size == 200
+  sizes = simulation.share_sizes()
+  expect sizes.all(one => sizes.all(other => one <= other + 1))
 }
