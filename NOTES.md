@@ -1,6 +1,9 @@
 # Notes
 
 ## Open questions about the spec
+- **How often is "keeps dropping out"?** The ticket has a reader get its share back once it stays up,
+  and doesn't say for how long. It's taken to be 20s (README.md has the rule). So one that crashes every
+  minute, and is back within 5s each time, keeps its logs and reads them in between.
 - **Should a repair fetch a page again if it's edited after its fetch?** The ticket has a repair jump to
   where its log ended at the last fetch. That would pass over such an edit and leave its page stale for
   good, against rules 4 and 10. So the jump stops at the first such edit, and the log is read from
@@ -18,8 +21,9 @@
    or skipped is in a gap, even if no reader got to it.
 5. A saved position never goes back, and a reader that has lost a log can't save a batch or a fetch
    to it.
-6. While a reader is running and can be reached, the work gets done: a crashed reader's logs are
-   inherited, and the ready logs are shared evenly, each to exactly one live reader.
+6. While a reader stays running and can be reached, the work gets done: a crashed reader's logs are
+   inherited, and the ready logs are shared evenly, each to exactly one live reader. One that keeps
+   dropping out has a share only if no steady peer is live.
 7. The report is true. Exit code 0 means that every edit was applied, a gap names just the pages that
    lost an edit in it, just the stale pages are called stale, and a waiting log is shown with just
    what's blocking it.
@@ -32,6 +36,7 @@
 11. A page's copy never goes back to an older edit.
 12. A repair always jumps at least to where its log ended when the gap was read.
 13. An edit that a repair jumped over is never reported in a gap, even if it had expired.
+14. A reader that keeps crashing or losing its connection can't keep a log from a healthy peer for good.
 
 ## Other rules
 - Nothing is replayed after a crash, since readers save edits and their position in one step. The
@@ -63,6 +68,9 @@
 - A closed log drops out of the listings once it has been closed for as long as the retention.
 - Hiding a log doesn't make a reader forget it, and a log that's started needs no listing.
 - Restarting a running reader wipes its memory. It resumes any logs that nobody has taken from it.
+- Reconnecting a reader that's connected does nothing. Restarts and reconnections count as one comeback
+  if the store doesn't hear from the reader between them, and as none at 0s.
+- An unsteady reader still starts the logs that are ready, and reads its own until a peer takes them.
 - A log's name can't be used again. A mistake in either file is refused before the run begins.
 - After the last line of both files, the run goes on until the readers catch up. It's called stuck if
   no log is discovered, started, read further or finished, and no fetch is saved, for `--patience`,

@@ -110,6 +110,26 @@ would leave its page stale, so the jump stops at the first, and the log is read 
 may have expired if the fetching, from its first answer on, took as long as the retention. Then
 there's another gap, and another repair. A wait before the first answer does no such harm.
 
+## Readers that drop out
+A reader *comes back* when it restarts or is reconnected, and its next check-in tells the store so. **One
+that comes back twice, without staying up for 20s in between, is *unsteady* until it has stayed up for
+20s. It gets no share of the logs while a steady peer is live.** A reader is *live* until the store has
+heard nothing from it for 5s. If `--delay` is over 500ms, those waits are 40 and 10 times the delay.
+
+So a reader that restarts just once resumes any logs that nobody has taken. If it drops out again, a
+peer takes them at its second comeback or after 5s of silence, whichever is first. With no steady peer,
+it reads what it can. Once it has stayed up, it gets its even share again.
+
+The rule has limits:
+- The 20s run between two check-ins that reach the store, and a comeback that it never hears of isn't
+  counted. Lost messages alone never make a reader unsteady.
+- A log can go unread for about 10s before a peer takes it, and as long again for each other reader
+  that begins to drop out just then. With a short `--retention`, edits can expire meanwhile.
+- A reader that stays up for 20s each time counts as steady, however often it drops out, and each
+  outage can hold its logs up for 5s.
+- Unsteady readers aren't ranked. If all the live ones are unsteady, they share evenly, even if one is
+  up far more than another.
+
 ## The two files
 Each line begins with a time, such as `200ms`, `1.5s` or `2m`. Times count from the start of the run,
 can't go back, and may be 30 days (`30d`) at most, though a run may go on past that while the readers
@@ -137,7 +157,8 @@ repair for each started log. None of those enforces the ancestry. Twice a second
 1. Asks for a listing, and adds it to what it knows. It asks for missing parents by name.
 2. Checks in with the store, and starts each listed log whose parents the store says are finished.
 3. Works out everyone's even share of the started logs, and claims its own. That takes over the logs
-   of any peer that has been silent for 5s, or for ten times `--delay` if that's longer.
+   of any peer that has been silent for 5s, or for ten times `--delay` if that's longer, or that has
+   lost its share by being unsteady.
 4. Reads its logs. The store applies a batch, records any gap and moves the position in one step,
    and only for the log's current owner. For a log that's under repair, it fetches and saves the next
    pages instead.
@@ -203,6 +224,8 @@ And these are proved of single steps:
 - When a reader shares out the logs, each started, unfinished log goes to exactly one live reader, if
   any is live, and no other log goes to anyone. The shares differ by at most one log, and a reader
   claims only logs from its own. Working them out ends, and never panics.
+- Every live reader has a share, except that one that the store calls unsteady has none while a steady
+  one is live. Which readers the store calls unsteady is only tested.
 - A reader believes that a log is finished only on the store's word. Its list of logs to start has
   every one that it knows to be ready and doesn't know to have been started.
 - The feed lists any log that's open or asked for by name, unless the network leaves it out. A read
@@ -220,7 +243,8 @@ stop, end their repairs, inherit a crashed peer's logs and settle on even shares
 rival claims wins, and when a run is called stuck. So are the simulated clock and network, including
 that each edit is made at its time and that paused fetches get no answer. Random runs check that, even
 with no patience, a run isn't called stuck if a reader is working, no message is lost, no log is hidden
-or omitted, and fetches aren't paused.
+or omitted, and fetches aren't paused. Others check that a healthy reader takes over from peers that
+keep dropping out, at many rhythms, and that they get their shares back once they stay up.
 
 Besides fixed cases, random runs check each printed event, the last picture's rows and the summary
 against the spec, with and without repairs (src/report.tests). Others take away a waiting log's

@@ -76,7 +76,7 @@ pub fn Cluster.new(config: Config) -> Cluster {
     config,
     feed: Feed.new(config.retention),
     encyclopedia: Encyclopedia.new(),
-    store: Store.new(config.repairs_gaps),
+    store: Store.new(config.lease_time, config.repairs_gaps),
     readers: List<Reader?>.filled_by(config.reader_count, id => Reader(id, config.lease_time)),
   }
 }
@@ -95,7 +95,14 @@ pub fn Cluster.split(edit self, parent: LogId, boundary: Str) { @feed.split(pare
 pub fn Cluster.merge(edit self, one: LogId, other: LogId) { @feed.merge(one, other) }
 
 pub fn Cluster.crash(edit self, id: ReaderId) { @readers[id] = none }
-pub fn Cluster.restart(edit self, id: ReaderId) { @readers[id] = Reader(id, @config.lease_time) }
+
+pub fn Cluster.restart(edit self, id: ReaderId) {
+  @readers[id] = Reader(id, @config.lease_time, connected_at: @feed.now)
+}
+
+pub fn Cluster.reconnect(edit self, id: ReaderId) {
+  if edit @readers[id] is some(running) { running.reconnect(@feed.now) }
+}
 
 pub fn Cluster.tick(edit self, id: ReaderId) {
   running = @readers[id] else return
@@ -143,8 +150,8 @@ fn Cluster.serve(edit self, from: ReaderId, request: Request, left_out: Set<LogI
       up_to = first_missed(@feed.logs[log].edits, repair.up_to, repair.after)
       @send(from, :reply(:fetched(Fetch { log, repair, pages, up_to })))
     }
-    :check_in => {
-      @store.check_in(from, @feed.now)
+    :check_in(connected_at) => {
+      @store.check_in(from, connected_at, @feed.now)
       proof soundness.passed_count_moves(before, @store, 0, @feed.logs.size)
       @send(from, :reply(:roster(@store.roster(@feed.now))))
     }

@@ -91,7 +91,7 @@ test "a restarted reader knows nothing, but resumes its log" {
   var cluster = with_one_owner()
   if each(true, false) { cluster.crash(0) }
   cluster.restart(0)
-  expect cluster.readers[0] == Reader(0, lease_time: 3s)
+  expect cluster.readers[0] == Reader(0, lease_time: 3s, connected_at: cluster.feed.now)
 
   cluster.publish("Bee", "")
   cluster.take_calm_round()

@@ -8,7 +8,7 @@ test "a batch's applied and skipped edits are told in the log's order" {
     summary: "",
   })
 
-  var saved = Store.new(repairs_gaps: true)
+  var saved = Store.new(lease_time: 5s, repairs_gaps: true)
   saved.start(0)
   saved.claim_lease(0, 0, term: 0)
   saved.save(0, feed.Batch { log: 0, from: 0, start: 1, edits: [], is_last: false, log_size: 1 })

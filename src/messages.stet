@@ -6,7 +6,7 @@ pub type Request =
   | list(wanted: Set<LogId>)             // To the feed, which answers with a listing.
   | read_log(log: LogId, from: Size)     // To the feed, which answers with a batch.
   | fetch(LogId, Repair)                 // To the encyclopedia, which answers with some pages.
-  | check_in                             // To the store, which answers with its roster.
+  | check_in(connected_at: Duration)     // To the store, which answers with its roster.
   | start(LogId)                         // To the store, which doesn't answer.
   | claim_lease(log: LogId, term: Size)  // To the store, which answers with the log's lease.
   | save(Batch)                          // To the store, which answers with the log's lease.

@@ -10,13 +10,16 @@ import ./store { Fetch, Lease, ReaderId, Repair, Roster }
 pub type Reader {
   pub readonly id: ReaderId,
   pub readonly known: Knowledge,
-  lease_time: Duration,  // How long a peer may be silent before its logs are taken.
+  lease_time: Duration,    // How long a peer may be silent before its logs are taken.
+  connected_at: Duration,  // When it last started or was reconnected.
   latest_roster: Duration? = none,
 }
 
-pub fn Reader.new(id: ReaderId, lease_time: Duration) -> Reader {
-  Reader { id, known: Knowledge.new(), lease_time }
+pub fn Reader.new(id: ReaderId, lease_time: Duration, connected_at: Duration = 0s) -> Reader {
+  Reader { id, known: Knowledge.new(), lease_time, connected_at }
 }
+
+pub fn Reader.reconnect(edit self, now: Duration) { @connected_at = now }
 
 pub fn Reader.tick(self) -> List<Request> {
   claim every request in result { request is not :start(_) | :save(_) | :save_fetch(_) }
@@ -26,7 +29,7 @@ pub fn Reader.tick(self) -> List<Request> {
     }
   }
 
-  var requests: List<Request> = [:check_in, :list(@known.missing_parents())]
+  var requests: List<Request> = [:check_in(@connected_at), :list(@known.missing_parents())]
   for log, lease in @known.leases {
     if @holds(lease) { requests.push(next_request(log, lease)) }
   }

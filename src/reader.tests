@@ -4,7 +4,7 @@ import ./feed { Listed }
 // Reader 0 has just checked in, and reader 1 was last heard from at 0s.
 fn roster(at: Duration, take leases: List<(LogId, Lease)>) -> Reply {
   last_heard = Map<ReaderId, Duration>.of_pairs([(0, at), (1, 0s)])
-  :roster(Roster { taken_at: at, leases: Map.of_pairs(leases), last_heard })
+  :roster(Roster { taken_at: at, leases: Map.of_pairs(leases), last_heard, unsteady: Set() })
 }
 
 fn empty_batch(from: Size, start: Size, is_last: Bool = false) -> Batch {
@@ -13,7 +13,7 @@ fn empty_batch(from: Size, start: Size, is_last: Bool = false) -> Batch {
 
 test "a reader starts, claims and reads a log, and asks again at each tick" {
   var reader = Reader(0, lease_time: 5s)
-  expect reader.tick() == [:check_in, :list(Set())]
+  expect reader.tick() == [:check_in(0s), :list(Set())]
   expect reader.receive(:listing([Listed { log: 0, parents: [] }])) == []
   expect reader.receive(roster(1s, [])) == [:start(0)]
   expect reader.receive(roster(2s, [(0, Lease {})])) == [:claim_lease(0, 0)]
@@ -21,7 +21,7 @@ test "a reader starts, claims and reads a log, and asks again at each tick" {
   granted = Reply.lease(0, Lease { owner: 0, term: 1 })
   expect reader.receive(granted) == [:read_log(0, 0)]
   expect reader.receive(granted) == []
-  expect reader.tick() == [:check_in, :list(Set()), :read_log(0, 0)]
+  expect reader.tick() == [:check_in(0s), :list(Set()), :read_log(0, 0)]
 }
 
 test "a silent peer's log is claimed once its time is up, and an old or repeated roster is ignored" {
@@ -44,7 +44,7 @@ test "a gap or a log's end is saved, but only by the owner and at its position" 
 
   _ = reader.receive(:lease(0, Lease { owner: 1, term: 2, position: 4 }))
   expect reader.receive(:batch(worth_saving)) == []
-  expect reader.tick() == [:check_in, :list(Set())]
+  expect reader.tick() == [:check_in(0s), :list(Set())]
 }
 
 test "a log under repair is fetched, at once and at each tick, and isn't read" {
@@ -52,7 +52,7 @@ test "a log under repair is fetched, at once and at each tick, and isn't read" {
   (first, second) = (store.Repair { up_to: 9 }, store.Repair { up_to: 9, after: "Bee" })
   began = Lease { owner: 0, term: 1, position: 4, repair: Box.of(first) }
   expect reader.receive(:lease(0, began)) == [:fetch(0, first)]
-  expect reader.tick() == [:check_in, :list(Set()), :fetch(0, first)]
+  expect reader.tick() == [:check_in(0s), :list(Set()), :fetch(0, first)]
 
   answer = Fetch { log: 0, repair: first, pages: Pages { edits: [], more_after: "Bee" }, up_to: 9 }
   expect reader.receive(:fetched(answer)) == [:save_fetch(answer)]

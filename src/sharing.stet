@@ -15,6 +15,17 @@ fn live_readers(roster: Roster, lease_time: Duration) -> List<ReaderId> {
   readers.filter(reader => roster.taken_at - roster.last_heard[reader] < lease_time)
 }
 
+// The live readers that are steady, or all the live ones if none is.
+fn sharers(roster: Roster, lease_time: Duration) -> List<ReaderId> {
+  claim every reader: ReaderId {
+    result.count_of(reader) == if is_due_a_share(roster, lease_time, reader) { 1 } else { 0 }
+  }
+
+  live = live_readers(roster, lease_time)
+  steady = live.filter(reader => not roster.unsteady.has(reader))
+  if steady.is_empty() { live } else { steady }
+}
+
 fn smallest(shares: [Share]) -> Int {
   shares.find_min_by(share => share.logs.size) else panic("there's a live reader")
 }
@@ -23,8 +34,8 @@ fn largest(shares: [Share]) -> Int {
   shares.find_max_by(share => share.logs.size) else panic("there's a live reader")
 }
 
-// Gives each unfinished log to one live reader, so that no share is two logs larger than another.
-// A log stays with its owner where that allows.
+// Gives each unfinished log to one of the sharers, so that no share is two logs larger than
+// another. A log stays with its owner where that allows.
 pub fn shares(roster: Roster, lease_time: Duration) -> List<Share> {
   claim terminates
   claim never panics
@@ -33,9 +44,15 @@ pub fn shares(roster: Roster, lease_time: Duration) -> List<Share> {
     every other in result { one.logs.size <= other.logs.size + 1 }
   }
 
-  // Each live reader has one share, and nobody else has any.
+  // Each live reader has one share, unless it gives way to a steady one. Nobody else has any.
   claim every reader: ReaderId {
-    readers_of(result).count_of(reader) == if is_live(roster, lease_time, reader) { 1 } else { 0 }
+    readers_of(result).count_of(reader)
+      == if is_due_a_share(roster, lease_time, reader) { 1 } else { 0 }
+  }
+
+  // However unsteady the live readers are, the logs aren't left to nobody.
+  claim every reader: ReaderId {
+    if is_live(roster, lease_time, reader) { not result.is_empty() }
   }
 
   // If anyone is alive, each unfinished log is in just one share, once. No other log is in any.
@@ -43,12 +60,12 @@ pub fn shares(roster: Roster, lease_time: Duration) -> List<Share> {
     result.is_empty() or times_shared(result, log) == if is_unfinished(roster, log) { 1 } else { 0 }
   }
 
-  var result = live_readers(roster, lease_time).map(reader => Share { reader })
+  var result = sharers(roster, lease_time).map(reader => Share { reader })
   if result.is_empty() { return result }
 
   var unowned = List<LogId>()
   for log, lease in roster.leases {
-    invariant readers_of(result) == live_readers(roster, lease_time)
+    invariant readers_of(result) == sharers(roster, lease_time)
     invariant every other: LogId {
       times_shared(result, other) + unowned.count_of(other)
         == if is_unfinished(roster, other) and not _rest.has(other) { 1 } else { 0 }
@@ -63,7 +80,7 @@ pub fn shares(roster: Roster, lease_time: Duration) -> List<Share> {
   }
 
   for at, log in unowned {
-    invariant readers_of(result) == live_readers(roster, lease_time)
+    invariant readers_of(result) == sharers(roster, lease_time)
     invariant every other: LogId {
       times_shared(result, other) + unowned[at..].count_of(other)
         == if is_unfinished(roster, other) { 1 } else { 0 }
@@ -78,6 +95,15 @@ pub fn shares(roster: Roster, lease_time: Duration) -> List<Share> {
 
 spec fn is_live(roster: Roster, lease_time: Duration, reader: ReaderId) -> Bool {
   roster.last_heard.get(reader) is some(heard_at) and roster.taken_at - heard_at < lease_time
+}
+
+spec fn is_due_a_share(roster: Roster, lease_time: Duration, reader: ReaderId) -> Bool {
+  is_live(roster, lease_time, reader)
+    and if roster.unsteady.has(reader) {
+      every peer: ReaderId {
+        if is_live(roster, lease_time, peer) { roster.unsteady.has(peer) }
+      }
+    }
 }
 
 spec fn is_unfinished(roster: Roster, log: LogId) -> Bool {

@@ -5,7 +5,7 @@ data Started { owner: FewReaders?, is_finished: Bool }
 
 // With leases of 5s, the readers that aren't `live` have only just run out of time.
 fn roster_of(logs: [Started], live: [FewReaders]) -> Roster {
-  var roster = Roster { taken_at: 9s, leases: Map(), last_heard: Map() }
+  var roster = Roster { taken_at: 9s, leases: Map(), last_heard: Map(), unsteady: Set() }
   for reader in reverse 0..4 {
     roster.last_heard[reader] = if live.has(reader) { 4001ms } else { 4s }
   }
@@ -17,8 +17,9 @@ fn roster_of(logs: [Started], live: [FewReaders]) -> Roster {
   roster
 }
 
-fn logs_by_reader(owners: [FewReaders?], live: [FewReaders]) -> Text {
-  roster = roster_of(owners.map(owner => Started { owner, is_finished: false }), live)
+fn logs_by_reader(owners: [FewReaders?], live: [FewReaders], unsteady: [ReaderId] = []) -> Text {
+  var roster = roster_of(owners.map(owner => Started { owner, is_finished: false }), live)
+  roster.unsteady = Set.of(unsteady)
   shares(roster, 5s).map(share => "{share.reader}:{share.logs}").join(" ")
 }
 
@@ -28,6 +29,11 @@ test logs_by_reader {
   [0, 0, 0, 0], [0, 3]       => "0:[0, 1] 3:[3, 2]"  // A newcomer takes its share.
   [1, 1, 0], [0, 1]          => "0:[2] 1:[0, 1]"     // Nothing moves for a difference of one.
   [0], []                    => ""
+}
+
+test "an unsteady reader has a share only if no steady one is live" {
+  expect logs_by_reader([0, 1], live: [0, 1, 2], unsteady: [0, 1]) == "2:[0, 1]"
+  expect logs_by_reader([0, 1], live: [0, 1], unsteady: [0, 1]) == "0:[0] 1:[1]"
 }
 
 test "each unfinished log goes to one live reader, evenly, and then stays there" (

@@ -129,7 +129,10 @@ pub fn Simulation.perform(edit self, action: Action) {
     :crash(id) => @cluster.crash(id)
     :restart(id) => @cluster.restart(id)
     :disconnect(id) => @network.disconnect(id)
-    :reconnect(id) => @network.reconnect(id)
+    :reconnect(id) => if @network.disconnected.has(id) {
+      @network.reconnect(id)
+      @cluster.reconnect(id)
+    }
     :pause_fetches => @network.pause_fetches()
     :resume_fetches => @network.resume_fetches()
     :show => {}

@@ -242,3 +242,26 @@ test "however its peers keep dropping out, a healthy reader gets their logs unti
   sizes = simulation.share_sizes()
   expect sizes.all(one => sizes.all(other => one <= other + 1))
 }
+
+test "a reader keeps its log if it comes back just once, or stays up in between" {
+  var simulation = run(
+    calm,
+    each(
+      "5s restart r1",
+      "5s disconnect r1\n6s restart r1\n7s reconnect r1",
+      "5s reconnect r1\n6s reconnect r1\n7s reconnect r1",
+      "5s restart r1\n26s restart r1\n47s restart r1\n50s show",
+    ),
+  )
+  expect not simulation.take_events().any(event => event.change is :took_over(_, _))
+}
+
+test "a reader loses its share at its second comeback, and has it again once it's been up for 20s" {
+  outages = each(
+    "5s restart r1\n8s restart r1",
+    "4s disconnect r1\n5s reconnect r1\n7.9s disconnect r1\n8s reconnect r1",
+  )
+  var simulation = run(calm, "0s split all at M into a m\n{outages}")
+  takeovers = simulation.take_events().filter(event => event.change is :took_over(_, _))
+  expect takeovers.map(event => (event.at, Int(event.reader))) == [(8500ms, 1), (28250ms, 0)]
+}

@@ -14,7 +14,7 @@ pub spec fn is_true_request(source: Feed, saved: Store, request: Request) -> Boo
     :save(batch) => source.is_true_batch(batch)
     :fetch(log, repair) => is_true_repair(source, saved, log, repair)
     :save_fetch(fetch) => is_true_fetch(source, fetch)
-    :list(_) | :read_log(_, _) | :check_in | :claim_lease(_, _) => true
+    :list(_) | :read_log(_, _) | :check_in(_) | :claim_lease(_, _) => true
   }
 }
 

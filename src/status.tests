@@ -52,7 +52,7 @@ test "what only a disconnected or crashed reader has seen doesn't make a log rea
 }
 
 fn is_about_starting(body: Body) -> Bool {
-  body is :request(:check_in | :list(_) | :start(_)) | :reply(:roster(_) | :listing(_))
+  body is :request(:check_in(_) | :list(_) | :start(_)) | :reply(:roster(_) | :listing(_))
 }
 
 // Lets the readers that can be reached list and start logs, but read none, for as many rounds as it

@@ -3,6 +3,7 @@
 import ./encyclopedia { Pages }
 import ./feed { Batch, Edit, LogId }
 import ./promises
+import ./steadiness { Steadiness }
 
 pub type ReaderId = Size
 
@@ -50,12 +51,14 @@ pub data Roster {
   taken_at: Duration,
   leases: Map<LogId, Lease>,
   last_heard: Map<ReaderId, Duration>,
+  unsteady: Set<ReaderId>,
 }
 
 pub type Store {
   pub readonly repairs_gaps: Bool,
   pub readonly leases: Map<LogId, Lease> = Map(),
   pub readonly last_heard: Map<ReaderId, Duration> = Map(),
+  steadiness: Steadiness,
   pub readonly applied: List<Edit> = [],
   pub readonly gaps: List<Gap> = [],
   pub readonly refreshed: List<Edit> = [],
@@ -80,7 +83,9 @@ pub spec fn is_among(edits: [Edit], page: Str, number: Int) -> Bool {
   any made in edits { made.page == page and made.number == number }
 }
 
-pub fn Store.new(repairs_gaps: Bool = false) -> Store { Store { repairs_gaps } }
+pub fn Store.new(lease_time: Duration, repairs_gaps: Bool = false) -> Store {
+  Store { repairs_gaps, steadiness: Steadiness(lease_time) }
+}
 
 pub fn Store.is_finished(self, log: LogId) -> Bool {
   @leases.get(log) is some(lease) and lease.is_finished
@@ -98,13 +103,14 @@ pub fn Store.has_copy(self, made: Edit) -> Bool {
 }
 
 pub fn Store.roster(self, now: Duration) -> Roster {
-  Roster { taken_at: now, leases: @leases, last_heard: @last_heard }
+  Roster { taken_at: now, leases: @leases, last_heard: @last_heard, unsteady: @steadiness.unsteady }
 }
 
-pub fn Store.check_in(edit self, reader: ReaderId, now: Duration) {
+pub fn Store.check_in(edit self, reader: ReaderId, connected_at: Duration, now: Duration) {
   claim @is_same_progress_as(old self) and identical(@leases, old @leases)
 
   @last_heard[reader] = now
+  @steadiness.hear(reader, connected_at, now)
 }
 
 // Starts a log, by giving it a lease that anyone may claim. Doing so again changes nothing.

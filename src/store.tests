@@ -5,7 +5,7 @@ fn batch(from: Size, start: Size, end: Size, is_last: Bool = false) -> Batch {
 }
 
 fn owned_by(reader: ReaderId, repairs_gaps: Bool = false) -> Store {
-  var store = Store.new(repairs_gaps)
+  var store = Store.new(lease_time: 5s, repairs_gaps)
   store.start(0)
   store.claim_lease(reader, 0, term: 0)
   store
