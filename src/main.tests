@@ -886,3 +886,59 @@ test "with no healthy peer, a reader that keeps crashing reads what it can" with
       """,
   )
 }
+
+test "a note after a line is refused, and so is a tab inside a title" with scenarios {
+  (edit_lines, script_lines, message) = each(
+    (
+      "2s Ant\n",
+      "# a comment of its own is fine\n1s split all at M into a b # cut it into two halves\n",
+      "script:2: a word can't begin with #. Put a comment on a line of its own",
+    ),
+    (
+      "1s Moon | see #3\n  # so is this one\n3s Moon #note\n",
+      "",
+      "edits:3: a word of a title can't begin with #. Put a note after |, or on a line of its own",
+    ),
+    (
+      "1s\tMoon\n2s\tMoon\tfix the date\n",
+      "",
+      "edits:2: a title can't have a tab inside it. Put a summary after |",
+    ),
+  )
+  with_tool(() => {
+    write_file("edits", edit_lines)
+    write_file("script", script_lines)
+    expect run_command("edits script")
+      == CommandResult { exit_code: 2, stderr: "follow: {message}\n" }
+  })
+}
+
+test "a # inside a word, tabs around a title and any summary are allowed" with scenarios {
+  expect_run(
+    edit_lines: "1s C#\n2s 1990s music | see #3 # twice\n2.2s\tMoon\t| fix the date\n4s 30s Moon\n",
+    script_lines: "3s split all at C# into early late\n",
+    options: "--readers 1 --applied",
+    exit_code: 0,
+    stdout: """
+        1.500s  r1 begins all
+        1.500s  r1 applies from all: #1 C#
+        2.000s  r1 applies from all: #2 1990s music | see #3 # twice
+        2.500s  r1 applies from all: #3 Moon | fix the date
+        3.000s  all splits at C# into early and late
+        3.500s  r1 finishes all
+        4.500s  r1 begins early
+        4.500s  r1 begins late
+        4.500s  r1 applies from early: #4 30s Moon
+        4.500s  the readers have caught up:
+
+           log    titles  applied  status
+      *    all    ..          3/3  finished
+      |\\
+      @ |  early  ..C#        1/1  read by r1
+      | @  late   C#..        0/0  read by r1
+
+      4 edits: 4 applied, 0 lost in gaps, 0 unread
+
+      """,
+  )
+}
