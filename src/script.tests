@@ -59,3 +59,15 @@ test "only fetches can be paused or resumed" {
   line = each("pause", "pause r1", "resume reads", "resume fetches now")
   expect problem_with(line).ends_with(", or pause or resume fetches")
 }
+
+test "a word that begins with # is refused, wherever it's added or stands in for another" {
+  line = each("split a at C# D into x# y", "merge a m2 into x", "hide a", "crash r1", "show")
+  expect problem_with(line) == "accepted"
+
+  words = line.words().list()
+  from = each(0..=words.size)
+  to = min(from + each(0, 1), words.size)
+  noted = words[..from] + [each("#", "#note")] + words[to..]
+  expect problem_with(noted.join(each(" ", "\t")))
+    == "a word can't begin with #. Put a comment on a line of its own"
+}
