@@ -48,6 +48,8 @@
   run within all of them may still be too large.
 - Titles are compared byte by byte, so `Zebra` comes before `ant`. A title that equals a split's
   boundary goes to the second log. A boundary's words are joined by single spaces.
+- Only ASCII white space parts words, so a `#` after a no-break space is part of its word. In SCRIPT,
+  `|` means nothing, so a word after it can't begin with `#` either.
 - Edits with the same time are made in the file's order, and before any script line with that time.
 - A time in a file is rounded down to the microsecond before it's compared with the limit.
 - An edit expires when it's exactly as old as the retention.

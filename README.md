@@ -138,6 +138,11 @@ alone, and a file may mix them.
 
 A line of EDITS is `TIME TITLE`, or `TIME TITLE | SUMMARY`.
 
+A comment needs a line of its own. A word that begins with `#` is refused in a title, and anywhere in a
+line of SCRIPT, and so is a tab inside a title in EDITS. A title such as `C#`, tabs around a title, and
+anything in a summary are allowed. Only a line's first word is its time, since `1990s music` is a fair
+title. So `1m 30s Moon` is an edit at 1m to `30s Moon`, and `1m30s Moon` is one to `Moon`.
+
 The feed begins with one log, named `all`, and the readers are `r1`, `r2` and so on. In SCRIPT:
 
 | After the time | What happens |

@@ -5,9 +5,20 @@ pub data PlannedEdit { at: lines.Time, page: Text, summary: Text }
 
 pub fn parse(text: Str) -> List<PlannedEdit> {
   lines.timed_lines(text).map(line => {
-    (page, summary) = line.rest.cut('|')
+    (untrimmed, summary) = line.rest.cut('|')
+    page = untrimmed.trim()
     if page.is_blank() { fail line.error("expected the title of a page") }
-    PlannedEdit { at: line.at, page: page.trim(), summary: (summary else "").trim() }
+    if lines.has_note(page) {
+      fail line.error(
+        "a word of a title can't begin with #. Put a note after |, or on a line of its own"
+      )
+    }
+
+    if page.has('\t') {
+      fail line.error("a title can't have a tab inside it. Put a summary after |")
+    }
+
+    PlannedEdit { at: line.at, page, summary: (summary else "").trim() }
   })
 }
 

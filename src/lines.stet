@@ -50,6 +50,9 @@ pub fn timed_lines(text: Str) -> List<Line> {
   lines
 }
 
+// Whether some word begins as a comment does. Only a whole line may be one.
+pub fn has_note(text: Str) -> Bool { text.words().any(word => word.starts_with("#")) }
+
 // A line ends with LF, CR LF or a CR alone. `lines` knows the first two.
 fn split_lines(text: Str) -> List<Str> {
   claim every line in result { not line.has('\r') and not line.has('\n') }

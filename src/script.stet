@@ -37,6 +37,10 @@ pub fn parse(text: Str, reader_count: Size) -> Script {
 }
 
 fn Parser.action(edit self, line: Line) -> Action {
+  if lines.has_note(line.rest) {
+    fail line.error("a word can't begin with #. Put a comment on a line of its own")
+  }
+
   words = line.rest.words().list()
   match words {
     ["split", parent, "at", _, .., "into", left, right] => {
