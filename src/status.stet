@@ -42,6 +42,9 @@ pub fn of_log(nodes: Cluster, links: Network, log: LogId) -> Status {
 
   claim if result is :unclaimed(some(heir)) { has_true_outage(nodes, links, heir) }
 
+  // A log is said to wait for a live reader only if every reader is crashed or disconnected.
+  claim if result is :unclaimed(none) { not has_working_reader(nodes, links) }
+
   lease = nodes.store.leases.get(log) else return :waiting(blockers(nodes, links, log))
   if lease.is_finished { return :finished }
   if lease.owner is some(owner) { return :held(holder(nodes, links, owner)) }
@@ -53,6 +56,10 @@ pub fn of_log(nodes: Cluster, links: Network, log: LogId) -> Status {
 
 spec fn is_working(nodes: Cluster, links: Network, id: ReaderId) -> Bool {
   id < nodes.readers.size and nodes.readers[id] is not none and not links.disconnected.has(id)
+}
+
+spec fn has_working_reader(nodes: Cluster, links: Network) -> Bool {
+  any id in 0..nodes.readers.size { is_working(nodes, links, id) }
 }
 
 spec fn has_true_outage(nodes: Cluster, links: Network, who: Holder) -> Bool {
@@ -69,14 +76,13 @@ spec fn is_seen(nodes: Cluster, links: Network, log: LogId) -> Bool {
 
 // Each blocker is there if it applies, and only then.
 spec fn are_the_blockers(nodes: Cluster, links: Network, log: LogId, found: [Blocker]) -> Bool {
-  is_anyone_working = any id in 0..nodes.readers.size { is_working(nodes, links, id) }
-  needs_listing = is_anyone_working and not is_seen(nodes, links, log)
+  needs_listing = has_working_reader(nodes, links) and not is_seen(nodes, links, log)
   log < nodes.feed.logs.size
     and (every other: LogId {
       found.has(:parent(other))
         == (nodes.feed.logs[log].parents.has(other) and not nodes.store.is_finished(other))
     })
-    and found.has(:no_readers) == not is_anyone_working
+    and found.has(:no_readers) == not has_working_reader(nodes, links)
     and found.has(:hidden) == (needs_listing and links.hidden.has(log))
     and found.has(:unlisted) == (needs_listing and not links.hidden.has(log))
 }
