@@ -37,6 +37,7 @@
 12. A repair always jumps at least to where its log ended when the gap was read.
 13. An edit that a repair jumped over is never reported in a gap, even if it had expired.
 14. A reader that keeps crashing or losing its connection can't keep a log from a healthy peer for good.
+15. A drawing says that a log waits for a live reader only when every reader is crashed or disconnected.
 
 ## Other rules
 - Nothing is replayed after a crash, since readers save edits and their position in one step. The

@@ -216,6 +216,7 @@ These are proved of what the command concludes. Putting it into words and printi
 - A started, unfinished log is called held exactly when it has an owner. Its holder is that owner, and
   is called crashed or disconnected exactly when it's out of action. Which reader an unclaimed log
   is waiting for is only tested.
+- A log is said to wait for a live reader only when every reader is crashed or disconnected.
 - Each option's value is copied into the run's plan. What it then does is only tested.
 - No run begins with a time or an option that's past its limit. That the limits themselves are
   allowed, and what a refusal says, are only tested.

@@ -56,8 +56,9 @@ fn Scene.describe(self, log: LogId) -> Text {
     :held(holder) if holder.outage is not none => "held by {who(holder)}"
     :held(holder) if @nodes.store.is_under_repair(log) => "under repair by {who(holder)}"
     :held(holder) => "read by {who(holder)}"
-    :unclaimed(some(holder)) => "ready, and waits to be claimed by {who(holder)}"
-    :unclaimed(none) => "ready, and waits for a live reader"
+    :unclaimed(:due_to(holder)) => "ready, and waits to be claimed by {who(holder)}"
+    :unclaimed(:anyone) => "ready, and waits to be claimed"
+    :unclaimed(:nobody) => "ready, and waits for a live reader"
     :waiting(blockers) if blockers.is_empty() => "ready, and about to be started"
     :waiting(blockers) => "waits for " + blockers.map(blocker => @explain(blocker)).join(" and ")
   }

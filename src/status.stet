@@ -10,8 +10,13 @@ import ./store { ReaderId }
 pub type Status =
   | finished
   | held(Holder)
-  | unclaimed(due_to: Holder?)  // It's ready, and falls in this reader's share.
-  | waiting(List<Blocker>)      // With no blockers, a reader will start it once the news arrives.
+  | unclaimed(Claimant)     // It's ready, and has no owner yet.
+  | waiting(List<Blocker>)  // With no blockers, a reader will start it once the news arrives.
+
+pub type Claimant =
+  | due_to(Holder)  // The log falls in this reader's share.
+  | anyone          // It's in no share yet, but a reader is working, and has only to check in.
+  | nobody          // It's in no share, and every reader has crashed or is disconnected.
 
 pub data Holder { reader: ReaderId, outage: Outage? }
 pub type Outage = crashed | disconnected
@@ -40,18 +45,26 @@ pub fn of_log(nodes: Cluster, links: Network, log: LogId) -> Status {
     nodes.store.leases[log].owner == owner.reader and has_true_outage(nodes, links, owner)
   }
 
-  claim if result is :unclaimed(some(heir)) { has_true_outage(nodes, links, heir) }
+  claim if result is :unclaimed(:due_to(heir)) { has_true_outage(nodes, links, heir) }
 
   // A log is said to wait for a live reader only if every reader is crashed or disconnected.
-  claim if result is :unclaimed(none) { not has_working_reader(nodes, links) }
+  claim if result is :unclaimed(:nobody) { not has_working_reader(nodes, links) }
+  claim if result is :unclaimed(:anyone) { has_working_reader(nodes, links) }
 
   lease = nodes.store.leases.get(log) else return :waiting(blockers(nodes, links, log))
   if lease.is_finished { return :finished }
   if lease.owner is some(owner) { return :held(holder(nodes, links, owner)) }
 
   shares = sharing.shares(nodes.store.roster(nodes.feed.now), nodes.config.lease_time)
-  due_to = shares.first_where(share => share.logs.has(log))?.reader
-  :unclaimed(due_to.map(reader => holder(nodes, links, reader)))
+  if shares.first_where(share => share.logs.has(log))?.reader is some(reader) {
+    return :unclaimed(:due_to(holder(nodes, links, reader)))
+  }
+
+  for id in 0..nodes.readers.size {
+    if holder(nodes, links, id).outage is none { return :unclaimed(:anyone) }
+  }
+
+  :unclaimed(:nobody)
 }
 
 spec fn is_working(nodes: Cluster, links: Network, id: ReaderId) -> Bool {

@@ -38,7 +38,7 @@ test "a hidden log blocks itself and its children, unless a reader had seen it a
 test "a log that's ready can still be held up by its reader" {
   expect statuses_after("300ms show") == [:waiting([])]
   expect statuses_after("800ms crash r1\n3s show")
-    == [:unclaimed(Holder { reader: 0, outage: :crashed })]
+    == [:unclaimed(:due_to(Holder { reader: 0, outage: :crashed }))]
   expect statuses_after("3s disconnect r1") == [held_by(0, :disconnected)]
   expect statuses_after("0s crash r1\n0s disconnect r2\n9s show") == [:waiting([:no_readers])]
 }
