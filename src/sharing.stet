@@ -22,6 +22,7 @@ fn sharers(roster: Roster, lease_time: Duration) -> List<ReaderId> {
   }
 
   live = live_readers(roster, lease_time)
+  if roster.unsteady.is_empty() { return live }  // This saves a pass at each tick.
   steady = live.filter(reader => not roster.unsteady.has(reader))
   if steady.is_empty() { live } else { steady }
 }
