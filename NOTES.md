@@ -4,11 +4,6 @@
 - **How often is "keeps dropping out"?** The ticket has a reader get its share back once it stays up,
   and doesn't say for how long. It's taken to be 20s (README.md has the rule). So one that crashes every
   minute, and is back within 5s each time, keeps its logs and reads them in between.
-- **Should a repair fetch a page again if it's edited after its fetch?** The ticket has a repair jump to
-  where its log ended at the last fetch. That would pass over such an edit and leave its page stale for
-  good, against rules 4 and 10. So the jump stops at the first such edit, and the log is read from
-  there. If that edit has expired by then, there's still a second gap and a second repair. Fetching
-  those pages again would avoid that, but a repair of a busy log might then never end.
 
 ## Rules that must always hold
 1. A page's edits are applied in the order in which they were made, and none is applied twice.

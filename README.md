@@ -106,9 +106,21 @@ An heir or a restarted reader carries on from the last fetch that was saved. If 
 a last line names any stale pages, as in `stale: Cat | Dog`.
 
 A repair *misses* an edit that's made after it has fetched its way past that title. To jump over one
-would leave its page stale, so the jump stops at the first, and the log is read from there. That edit
-may have expired if the fetching, from its first answer on, took as long as the retention. Then
-there's another gap, and another repair. A wait before the first answer does no such harm.
+would leave its page stale, so the jump stops at the first, and the log is read from there. A repair
+never fetches a missed page again, since each repair must end. So one repair isn't always enough:
+
+- **Gaps and repairs can follow each other until the edits stop.** If the fetching, from its first answer
+  on, takes as long as the retention, the first missed edit may have expired. That's another gap, whose
+  repair can go the same way. An hour of ten edits a second to 3,000 pages, with `--readers 1
+  --retention 60s --repair` and r1 down from 200s to 280s, has 45 gaps. It helps to have a larger
+  `--batch` or a longer `--retention`, so that the fetching ends well within it. With `--batch 20`,
+  that run has one gap.
+- **A log's children can have gaps of their own,** if it splits or merges before its repair ends. They
+  wait for it while their edits expire, even before the first answer, and only the log under repair
+  jumps. With 2,000 pages in that run, fetches paused from 200s to 580s and a split at 300s, each child
+  has a gap and a repair too, though its pages were just refreshed. It helps to put off the split or
+  merge until the repair has ended, or to have a `--retention` that outlasts the children's wait. A
+  larger `--batch` can't make up for a long pause.
 
 ## Readers that drop out
 A reader *comes back* when it restarts or is reconnected, and its next check-in tells the store so. **One
