@@ -185,8 +185,10 @@ Two million edits through some 4,400 logs with 8 readers take about 8s and 530 M
 through every log that there has been, so twice as long a script takes four times as long: with a
 split or a merge every 2s, 6,000 logs take about 10s, and 12,000 about 50s. Each reader hears of
 every other, so the cost also grows with the square of `--readers`. 1,000 take about 4s for each
-simulated minute. A long `--delay` keeps more messages in memory: at one hour, 200 readers take
-1.4 GB, and 1,000 take over 17 GB. Running out of memory ends the run with 102.
+simulated minute. A long `--delay` keeps more messages in memory, and how many depends on the input. With
+one edit and no script, `--delay 1h --readers 200` takes about 1.4 GB, and 1,000 readers take over
+17 GB. With the eclipse examples, those 200 take over 7 GB. Running out of memory ends the run
+with 102.
 
 `--repair` keeps track of every page, and each gap fetches all of its log's pages. Two million edits to
 as many pages take about 9s and 1.2 GB with it, and under 2s and 500 MB without.
