@@ -39,7 +39,8 @@ o      calm    ..          0/2  waits for front (not started) and sunny (r1, cra
 
 A drawing counts an expired edit as "expired unread" until it's saved, even if a reader fetched it in
 time and a copy is on its way to the store. That edit may still be applied, so the summary at the end
-has the last word.
+has the last word. A log `waits for a live reader` only if every reader is crashed or disconnected. If
+one is back but has yet to check in, the log `waits to be claimed`.
 
 `--help` lists the options for the readers, the network, the listings and the retention. `--readers`
 may be 1,000 at most, `--delay` one hour, and `--lag` and `--patience` 30 days each. The same seed
