@@ -129,9 +129,9 @@ that comes back twice, without staying up for 20s in between, is *unsteady* unti
 20s. It gets no share of the logs while a steady peer is live.** A reader is *live* until the store has
 heard nothing from it for 5s. If `--delay` is over 500ms, those waits are 40 and 10 times the delay.
 
-So a reader that restarts just once resumes any logs that nobody has taken. If it drops out again, a
-peer takes them at its second comeback or after 5s of silence, whichever is first. With no steady peer,
-it reads what it can. Once it has stayed up, it gets its even share again.
+So a reader that restarts just once resumes any logs that nobody has taken. If it drops out again
+within 20s, a peer takes them at its second comeback or after 5s of silence, whichever is first. With no
+steady peer, it reads what it can. Once it has stayed up, it gets its even share again.
 
 The rule has limits:
 - The 20s run between two check-ins that reach the store, and a comeback that it never hears of isn't
