@@ -6,7 +6,7 @@ import ./messages { Reply, Request }
 import ./promises
 import ./reader { Reader }
 import ./soundness
-import ./store { Fetch, Gap, ReaderId, Store }
+import ./store { Fetch, ReaderId, Store }
 
 pub type Count = Int where it >= 1
 
@@ -231,84 +231,4 @@ pub fn Cluster.is_caught_up(self) -> Bool {
   }
 
   true
-}
-
-// The gaps of a run that ends now: those that the readers reported, and then any that they have yet
-// to reach.
-pub fn Cluster.final_gaps(self) -> List<Gap> {
-  // An edit is in a gap exactly when it has expired, and wasn't applied or skipped.
-  claim every log in 0..@feed.logs.size {
-    every at, made in @feed.logs[log].edits {
-      promises.is_in_a_gap(result, log, at)
-        == (@feed.now - made.at >= @feed.retention
-          and not @store.applied.has(made)
-          and not promises.is_skipped(@store, log, at))
-    }
-  }
-
-  claim result.sum(gap => gap.to - gap.from)
-    == promises.lost_count(@store) + promises.expired_ahead_count(@feed, @store)
-
-  var gaps = copy @store.gaps
-  for log in 0..@feed.logs.size {
-    invariant every other in 0..@feed.logs.size {
-      every at, made in @feed.logs[other].edits {
-        promises.is_in_a_gap(gaps, other, at)
-          == (promises.is_in_a_gap(@store.gaps, other, at)
-            or (other < log and at >= @store.position(other) and @feed.has_expired(made.at)))
-      }
-    }
-
-    invariant gaps.sum(gap => gap.to - gap.from)
-      == promises.lost_count(@store)
-        + range_list(0, log).sum(other => promises.expired_ahead_in(@feed, @store, other))
-
-    from = @store.position(log)
-    to = @feed.first_kept(log, from)
-    proof soundness.expired_edits_are_counted(@feed, @feed.logs[log].edits[from..], to - from)
-    if from < to { gaps.push(Gap { log, from, to }) }
-  }
-
-  gaps
-}
-
-pub data Tally { applied: Int, skipped: Int, lost: Int, unread: Int }
-
-// The counts for a run that ends now. Only an edit that could still be read is `unread`.
-pub fn Cluster.tally(self) -> Tally {
-  claim result.applied == @store.applied.size
-  claim result.skipped == @store.skipped.size
-  claim result.lost == promises.lost_count(@store) + promises.expired_ahead_count(@feed, @store)
-  claim result.unread
-    == promises.unread_count(@feed, @store) - promises.expired_ahead_count(@feed, @store)
-  claim result.applied + result.skipped + result.lost + result.unread == @feed.edit_count
-
-  (applied, lost) = (@store.applied.size, @final_gaps().sum(gap => gap.to - gap.from))
-  skipped = @store.skipped.size
-  Tally { applied, skipped, lost, unread: @feed.edit_count - applied - skipped - lost }
-}
-
-// The pages whose copy isn't their latest edit, in title order.
-pub fn Cluster.stale_pages(self) -> List<Text> {
-  require @store.repairs_gaps
-  claim every page: Text { result.has(page) == promises.is_stale(@feed, @store, page) }
-  claim every i in 1..result.size { result[i - 1] < result[i] }
-
-  prove every page: Text {
-    promises.is_stale(@feed, @store, page)
-      == (@encyclopedia.latest.get(page) is some(latest) and not @store.has_copy(latest))
-  }
-
-  proof @encyclopedia.latest.is_ascending_when_valid()
-  latest = @encyclopedia.latest.values()
-  prove every j in 0..latest.size {
-    every i in 0..j { latest[i].page < latest[j].page }
-  }
-
-  prove every page: Text {
-    if @encyclopedia.latest.get(page) is some(made) { made.page == page and latest.has(made) }
-  }
-
-  prove every made in latest { @encyclopedia.latest.get(made.page) == made }
-  latest.filter(made => not @store.has_copy(made)).map(made => made.page)
 }

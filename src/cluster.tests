@@ -1,5 +1,6 @@
 import random
 import ./audit
+import ./summary { Tally }
 
 const pages: List<Text> = ["Ant", "Bee", "Cat", "Dog", "Eel", "Fox"]
 
@@ -138,7 +139,7 @@ test "a repair jumps over the edits to pages that it has yet to fetch, whoever e
   if each(false, true) { cluster.restart(0) }
   cluster.take_calm_round()
   expect cluster.is_caught_up()
-    and cluster.tally() == Tally { applied: 0, skipped: 2, lost: 3, unread: 0 }
+    and summary.tally(cluster) == Tally { applied: 0, skipped: 2, lost: 3, unread: 0 }
   audit.expect_no_page_is_stale(cluster)
 }
 
@@ -154,7 +155,7 @@ test "a repair stops short of an edit that it missed, which is then read or repa
   )
   cluster.advance(read_at)
   cluster.take_calm_round()
-  expect cluster.is_caught_up() and cluster.tally() == tally
+  expect cluster.is_caught_up() and summary.tally(cluster) == tally
   audit.expect_no_page_is_stale(cluster)
 }
 

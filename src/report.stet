@@ -1,6 +1,5 @@
 // Plays a script, and writes down what happened: a timeline, the pictures and a summary.
 import printf
-import ./cluster { Tally }
 import ./edits { PlannedEdit }
 import ./events { Event }
 import ./feed { Edit, Feed }
@@ -9,6 +8,7 @@ import ./promises
 import ./script { Action, Script, reader_name }
 import ./simulation { Settings, Simulation }
 import ./store { Gap }
+import ./summary { Tally }
 
 pub data Plan {
   settings: Settings,
@@ -118,13 +118,13 @@ fn Narrator.tell_ending(edit self) {
   @show(if is_caught_up { "the readers have caught up:" } else { "the readers are STUCK:" })
 
   source = @run.cluster.feed
-  Tally { applied, skipped, lost, unread } = @run.cluster.tally()
+  Tally { applied, skipped, lost, unread } = summary.tally(@run.cluster)
   @text.add("{edit_count(source.edit_count)}: {applied.with_commas()} applied, ")
   repairs_gaps = @run.cluster.store.repairs_gaps
   if repairs_gaps { @text.add("{skipped.with_commas()} skipped, ") }
   @text.add("{lost.with_commas()} lost in gaps, {unread.with_commas()} unread\n")
 
-  for gap in @run.cluster.final_gaps() {
+  for gap in summary.final_gaps(@run.cluster) {
     line = "gap in {@describe_gap(gap)}, to {pages_hurt(source, gap).keys().join(" | ")}"
     @text.add("{printf.replace_control_chars(line)}\n")
   }
@@ -133,7 +133,7 @@ fn Narrator.tell_ending(edit self) {
 }
 
 fn Narrator.tell_pages(edit self) {
-  (page_count, stale) = (@run.cluster.encyclopedia.latest.size, @run.cluster.stale_pages())
+  (page_count, stale) = (@run.cluster.encyclopedia.latest.size, summary.stale_pages(@run.cluster))
   up_to_date = page_count - stale.size
   @text.add("{page_count.with_noun("page", "pages")}: {up_to_date.with_commas()} up to date, ")
   @text.add("{stale.size.with_commas()} stale\n")

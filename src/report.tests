@@ -327,7 +327,7 @@ fn expect_true_story(scene: Scene) -> Report {
     lists_edits: true,
   })
 
-  [timeline, picture_text, summary] =
+  [timeline, picture_text, summary_text] =
     report.text.split_text("\n\n").list() else panic("a scene has no `show`")
   var onlooker = Onlooker { scene, logs: List.filled(scene.logs.size, Followed {}) }
   for line in timeline.lines() { onlooker.read_line(line) }
@@ -350,7 +350,7 @@ fn expect_true_story(scene: Scene) -> Report {
     ("", "")
   }
 
-  expect summary
+  expect summary_text
     == "{scene.edit_count} edits: {applied} applied, {skipped}{lost} lost in gaps, {unread} unread\n"
       + onlooker.gap_lines
       + page_lines
@@ -362,7 +362,7 @@ fn expect_true_story(scene: Scene) -> Report {
     expect passed == scene.edit_count
     expect onlooker.logs.map(log => log.is_finished) == scene.logs.map(log => log.is_closed)
     expect onlooker.logs.all(log => not log.is_under_repair)
-    if scene.settings.repairs_gaps { expect summary.ends_with(" 0 stale\n") }
+    if scene.settings.repairs_gaps { expect summary_text.ends_with(" 0 stale\n") }
   }
 
   report
