@@ -1,12 +1,12 @@
 // The feed, the store, the readers and the messages between them, with a method for each thing that
 // can happen. The caller chooses the order, and may deliver a message late, often or never.
 import ./encyclopedia { Encyclopedia, first_missed }
-import ./feed { Edit, Feed, LogId }
+import ./feed { Batch, Edit, Feed, LogId }
 import ./messages { Reply, Request }
 import ./promises
 import ./reader { Reader }
 import ./soundness
-import ./store { Fetch, ReaderId, Store }
+import ./store { Fetch, ReaderId, Repair, Store }
 
 pub type Count = Int where it >= 1
 
@@ -137,66 +137,61 @@ fn Cluster.serve(edit self, from: ReaderId, request: Request, left_out: Set<LogI
     (old @store).leases.get(log)?.owner == from or @store.is_same_in(old @store, log)
   }
 
-  spec before = @store
   match request {
-    :list(wanted) => @send(from, :reply(:listing(@feed.list(wanted, left_out))))
-    :read_log(log, position) => {
-      @send(from, :reply(:batch(@feed.read(log, position, @config.batch_size))))
-    }
-    :fetch(log, repair) => {
-      pages = @encyclopedia.fetch(@feed.logs[log].titles, repair.after, @config.batch_size)
-
-      // To jump over an edit that the repair has missed would leave its page stale.
-      up_to = first_missed(@feed.logs[log].edits, repair.up_to, repair.after)
-      @send(from, :reply(:fetched(Fetch { log, repair, pages, up_to })))
-    }
+    :list(wanted) => @reply(from, :listing(@feed.list(wanted, left_out)))
+    :read_log(log, position) => @reply(from, :batch(@feed.read(log, position, @config.batch_size)))
+    :fetch(log, repair) => @reply(from, :fetched(@answer_fetch(log, repair)))
     :check_in(connected_at) => {
       @store.check_in(from, connected_at, @feed.now)
-      proof soundness.passed_count_moves(before, @store, 0, @feed.logs.size)
-      @send(from, :reply(:roster(@store.roster(@feed.now))))
+      @reply(from, :roster(@store.roster(@feed.now)))
     }
-    :start(log) => {
-      @store.start(log)
-      proof soundness.passed_count_moves(before, @store, log, @feed.logs.size)
-    }
+    :start(log) => @store.start(log)
     :claim_lease(log, term) => {
       @store.claim_lease(from, log, term)
-      proof soundness.passed_count_moves(before, @store, log, @feed.logs.size)
       @send_lease(from, log)
     }
-    :save(batch) => {
-      @store.save(from, batch)
-      proof soundness.passed_count_moves(before, @store, batch.log, @feed.logs.size)
-      prove promises.nothing_is_skipped_silently(@feed, @store) by {
-        if before.accepts(from, batch) {
-          soundness.saving_accounts_for_edits(@feed, before, @store, batch)
-        }
-      }
-
-      prove promises.only_gaps_are_repaired(@store) by {
-        if before.accepts(from, batch) {
-          soundness.only_gaps_lead_to_skips(@feed, before, @store, batch)
-        }
-      }
-
-      @send_lease(from, batch.log)
-    }
-    :save_fetch(fetch) => {
-      @store.save_fetch(from, fetch)
-      proof soundness.passed_count_moves(before, @store, fetch.log, @feed.logs.size)
-      prove promises.nothing_is_skipped_silently(@feed, @store) by {
-        if before.accepts_fetch(from, fetch) {
-          soundness.fetching_accounts_for_edits(@feed, before, @store, fetch)
-        }
-      }
-
-      @send_lease(from, fetch.log)
-    }
+    :save(batch) => @save(from, batch)
+    :save_fetch(fetch) => @save_fetch(from, fetch)
   }
 }
 
+// The encyclopedia gives the pages, and the feed's log says how far they let the repair jump. Both
+// are read at one moment, or the jump could pass an edit that's newer than the page that was
+// fetched.
+fn Cluster.answer_fetch(self, log: LogId, repair: Repair) -> Fetch {
+  pages = @encyclopedia.fetch(@feed.logs[log].titles, repair.after, @config.batch_size)
+
+  // To jump over an edit that the repair has missed would leave its page stale.
+  up_to = first_missed(@feed.logs[log].edits, repair.up_to, repair.after)
+  Fetch { log, repair, pages, up_to }
+}
+
+fn Cluster.save(edit self, from: ReaderId, batch: Batch) {
+  proved require @feed.is_true_batch(batch)
+
+  spec before = @store
+  @store.save(from, batch)
+  proof soundness.saving_keeps_accounts(@feed, before, @store, batch)
+  @send_lease(from, batch.log)
+}
+
+fn Cluster.save_fetch(edit self, from: ReaderId, fetch: Fetch) {
+  proved require soundness.is_true_fetch(@feed, fetch)
+
+  spec before = @store
+  @store.save_fetch(from, fetch)
+  proof soundness.fetching_keeps_accounts(@feed, before, @store, fetch)
+  @send_lease(from, fetch.log)
+}
+
+fn Cluster.reply(edit self, to: ReaderId, take reply: Reply) {
+  proved require soundness.is_true_reply(@feed, @store, reply)
+
+  @send(to, :reply(reply))
+}
+
 fn Cluster.send_lease(edit self, to: ReaderId, log: LogId) {
-  @send(to, :reply(:lease(log, @store.leases[log])))
+  @reply(to, :lease(log, @store.leases[log]))
 }
 
 fn Cluster.send_requests(edit self, from: ReaderId, take requests: List<Request>) {

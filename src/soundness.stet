@@ -133,11 +133,10 @@ pub spec fn applied_edits_come_first(source: Feed, saved: Store) -> Bool {
 
 // The edits that the readers have passed, in the first `log_count` logs.
 pub spec fn passed_count(saved: Store, log_count: Size) -> Int {
-  if log_count == 0 { return 0 }
-  passed_count(saved, log_count - 1) + saved.position(log_count - 1)
+  range_list(0, log_count).sum(log => saved.position(log))
 }
 
-pub proof fn passed_count_moves(before: Store, after: Store, moved: LogId, log_count: Size) {
+proof fn passed_count_moves(before: Store, after: Store, moved: LogId, log_count: Size) {
   require every log: LogId { log == moved or after.position(log) == before.position(log) }
   claim passed_count(after, log_count) - passed_count(before, log_count)
     == if moved < log_count { after.position(moved) - before.position(moved) } else { 0 }
@@ -153,7 +152,42 @@ pub proof fn expired_edits_are_counted(source: Feed, edits: [Edit], expired: Int
   }
 }
 
-pub proof fn saving_accounts_for_edits(source: Feed, before: Store, after: Store, batch: Batch) {
+// Whether or not the store accepted the batch.
+pub proof fn saving_keeps_accounts(source: Feed, before: Store, after: Store, batch: Batch) {
+  require source.is_true_batch(batch)
+  require identical(after, before) or after.is_after_saving(before, batch)
+  require promises.nothing_is_skipped_silently(source, before)
+  require promises.only_gaps_are_repaired(before), applied_edits_come_first(source, before)
+  require ancestors_are_finished(source, before), promises.logs_finish_at_their_end(source, before)
+  claim promises.nothing_is_skipped_silently(source, after)
+  claim promises.only_gaps_are_repaired(after) and applied_edits_come_first(source, after)
+  claim passed_count(after, source.logs.size) - passed_count(before, source.logs.size)
+    == after.position(batch.log) - before.position(batch.log)
+
+  passed_count_moves(before, after, batch.log, source.logs.size)
+  if after.is_after_saving(before, batch) {
+    saving_accounts_for_edits(source, before, after, batch)
+    only_gaps_lead_to_skips(source, before, after, batch)
+    saving_applies_the_oldest(source, before, after, batch)
+  }
+}
+
+// Whether or not the store accepted the fetch.
+pub proof fn fetching_keeps_accounts(source: Feed, before: Store, after: Store, fetch: Fetch) {
+  require fetch.log < source.logs.size
+  require identical(after, before) or after.is_after_fetching(before, fetch)
+  require promises.nothing_is_skipped_silently(source, before)
+  claim promises.nothing_is_skipped_silently(source, after)
+  claim passed_count(after, source.logs.size) - passed_count(before, source.logs.size)
+    == after.position(fetch.log) - before.position(fetch.log)
+
+  passed_count_moves(before, after, fetch.log, source.logs.size)
+  if after.is_after_fetching(before, fetch) {
+    fetching_accounts_for_edits(source, before, after, fetch)
+  }
+}
+
+proof fn saving_accounts_for_edits(source: Feed, before: Store, after: Store, batch: Batch) {
   require source.is_true_batch(batch), after.is_after_saving(before, batch)
   require promises.nothing_is_skipped_silently(source, before)
   claim promises.nothing_is_skipped_silently(source, after)
@@ -166,7 +200,7 @@ pub proof fn saving_accounts_for_edits(source: Feed, before: Store, after: Store
   }
 }
 
-pub proof fn fetching_accounts_for_edits(source: Feed, before: Store, after: Store, fetch: Fetch) {
+proof fn fetching_accounts_for_edits(source: Feed, before: Store, after: Store, fetch: Fetch) {
   require after.is_after_fetching(before, fetch)
   require promises.nothing_is_skipped_silently(source, before)
   claim promises.nothing_is_skipped_silently(source, after)
@@ -175,7 +209,7 @@ pub proof fn fetching_accounts_for_edits(source: Feed, before: Store, after: Sto
 }
 
 // Without a gap, every copy is an edit that was applied, and so is older than those still to come.
-pub proof fn only_gaps_lead_to_skips(source: Feed, before: Store, after: Store, batch: Batch) {
+proof fn only_gaps_lead_to_skips(source: Feed, before: Store, after: Store, batch: Batch) {
   require source.is_true_batch(batch), after.is_after_saving(before, batch)
   require promises.only_gaps_are_repaired(before), applied_edits_come_first(source, before)
   claim promises.only_gaps_are_repaired(after)
@@ -183,4 +217,14 @@ pub proof fn only_gaps_lead_to_skips(source: Feed, before: Store, after: Store, 
   if after.gaps.is_empty() or not after.repairs_gaps {
     prove every made in batch.edits { not before.has_copy(made) }
   }
+}
+
+// The older logs with a page's title are finished, so its oldest unread edits are the batch's.
+proof fn saving_applies_the_oldest(source: Feed, before: Store, after: Store, batch: Batch) {
+  require source.is_true_batch(batch), after.is_after_saving(before, batch)
+  require applied_edits_come_first(source, before), ancestors_are_finished(source, before)
+  require promises.logs_finish_at_their_end(source, before)
+  claim applied_edits_come_first(source, after)
+
+  prove every done in after.applied { before.applied.has(done) or batch.edits.has(done) }
 }
