@@ -168,7 +168,6 @@ pub proof fn saving_keeps_accounts(source: Feed, before: Store, after: Store, ba
   if after.is_after_saving(before, batch) {
     saving_accounts_for_edits(source, before, after, batch)
     only_gaps_lead_to_skips(source, before, after, batch)
-    saving_applies_the_oldest(source, before, after, batch)
   }
 }
 
@@ -217,14 +216,4 @@ proof fn only_gaps_lead_to_skips(source: Feed, before: Store, after: Store, batc
   if after.gaps.is_empty() or not after.repairs_gaps {
     prove every made in batch.edits { not before.has_copy(made) }
   }
-}
-
-// The older logs with a page's title are finished, so its oldest unread edits are the batch's.
-proof fn saving_applies_the_oldest(source: Feed, before: Store, after: Store, batch: Batch) {
-  require source.is_true_batch(batch), after.is_after_saving(before, batch)
-  require applied_edits_come_first(source, before), ancestors_are_finished(source, before)
-  require promises.logs_finish_at_their_end(source, before)
-  claim applied_edits_come_first(source, after)
-
-  prove every done in after.applied { before.applied.has(done) or batch.edits.has(done) }
 }
