@@ -1,12 +1,14 @@
 // The feed, the store, the readers and the messages between them, with a method for each thing that
 // can happen. The caller chooses the order, and may deliver a message late, often or never.
-import ./encyclopedia { Encyclopedia, first_missed }
+import ./encyclopedia { Encyclopedia }
 import ./feed { Batch, Edit, Feed, LogId }
+import ./leases { ReaderId }
 import ./messages { Reply, Request }
 import ./promises
 import ./reader { Reader }
+import ./repairs { Fetch, Repair }
 import ./soundness
-import ./store { Fetch, ReaderId, Repair, Store }
+import ./store { Store }
 
 pub type Count = Int where it >= 1
 
@@ -162,8 +164,8 @@ fn Cluster.answer_fetch(self, log: LogId, repair: Repair) -> Fetch {
   pages = @encyclopedia.fetch(@feed.logs[log].titles, repair.after, @config.batch_size)
 
   // To jump over an edit that the repair has missed would leave its page stale.
-  up_to = first_missed(@feed.logs[log].edits, repair.up_to, repair.after)
-  Fetch { log, repair, pages, up_to }
+  next_up_to = repairs.first_missed(@feed.logs[log].edits, repair.up_to, repair.after)
+  Fetch { log, repair, pages, next_up_to }
 }
 
 fn Cluster.save(edit self, from: ReaderId, batch: Batch) {

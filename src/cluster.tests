@@ -1,5 +1,6 @@
 import random
 import ./audit
+import ./leases { Lease }
 import ./summary { Tally }
 
 const pages: List<Text> = ["Ant", "Bee", "Cat", "Dog", "Eel", "Fox"]
@@ -76,7 +77,7 @@ fn with_one_owner() -> Cluster {
   var cluster = Cluster(Config { reader_count: 3, batch_size: 2, retention: 1h, lease_time: 3s })
   cluster.publish("Ant", "")
   for _ in 0..4 { cluster.take_calm_round() }
-  expect cluster.store.leases[0] == store.Lease { owner: 0, term: 1, position: 1 }
+  expect cluster.store.leases[0] == Lease { owner: 0, term: 1, position: 1 }
   cluster
 }
 
@@ -85,7 +86,7 @@ test "of two readers that claim a log at the same time, only the first gets it" 
   (first, second) = each((1, 2), (2, 1))
   for rival in [first, second] { cluster.send(rival, :request(:claim_lease(0, 1))) }
   for id in cluster.in_flight.keys() { cluster.deliver(id, left_out: Set()) }
-  expect cluster.store.leases[0] == store.Lease { owner: first, term: 2, position: 1 }
+  expect cluster.store.leases[0] == Lease { owner: first, term: 2, position: 1 }
 }
 
 test "a restarted reader knows nothing, but resumes its log" {
@@ -96,7 +97,7 @@ test "a restarted reader knows nothing, but resumes its log" {
 
   cluster.publish("Bee", "")
   cluster.take_calm_round()
-  expect cluster.store.leases[0] == store.Lease { owner: 0, term: 1, position: 2 }
+  expect cluster.store.leases[0] == Lease { owner: 0, term: 1, position: 2 }
 }
 
 fn Cluster.deliver_oldest(edit self) {
@@ -126,7 +127,7 @@ fn partly_repaired() -> Cluster {
   cluster.advance(1m)
   cluster.tick(0)
   cluster.save_next_fetch()
-  expect cluster.store.leases[0].repair?.value == store.Repair { up_to: 3, after: "Bee" }
+  expect cluster.store.leases[0].repair?.value == Repair { up_to: 3, after: "Bee" }
   cluster
 }
 
@@ -147,7 +148,7 @@ test "a repair stops short of an edit that it missed, which is then read or repa
   var cluster = partly_repaired()
   for page in ["Dog", each("Bee", "Ant"), "Fox"] { cluster.publish(page, "") }
   for _ in 0..2 { cluster.save_next_fetch() }
-  expect cluster.store.leases[0] == store.Lease { owner: 0, term: 1, position: 4 }
+  expect cluster.store.leases[0] == Lease { owner: 0, term: 1, position: 4 }
 
   (read_at, tally) = each(
     (1m, Tally { applied: 1, skipped: 2, lost: 3, unread: 0 }),
@@ -168,5 +169,5 @@ test "a repair doesn't jump over an edit that's made while its last answer is on
 
   cluster.publish("Fox", "")
   cluster.save_next_fetch()
-  expect cluster.store.leases[0] == store.Lease { owner: 0, term: 1, position: 3 }
+  expect cluster.store.leases[0] == Lease { owner: 0, term: 1, position: 3 }
 }

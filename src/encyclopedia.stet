@@ -31,19 +31,6 @@ pub spec fn Pages.reach(self, page: Str) -> Bool {
   @more_after is none or is_covered(page, @more_after)
 }
 
-// Fetching has got as far as the title `after`, and the log's edits since then begin at `from`.
-// Returns the position of the first one to a title that it has passed, or else the log's end.
-pub fn first_missed(edits: [Edit], from: Size, after: Text?) -> Size {
-  require from <= edits.size
-  claim from <= result <= edits.size
-  claim every at in from..result { not is_covered(edits[at].page, after) }
-  claim result == edits.size or is_covered(edits[result].page, after)
-
-  last = after else return edits.size
-  missed = edits[from..].find_where(made => made.page <= last) else return edits.size
-  from + missed
-}
-
 // Returns the first pages within the titles, or the next ones `after` a title.
 pub fn Encyclopedia.fetch(self, within: Titles, after: Text?, max_pages: Int) -> Pages {
   require max_pages >= 1

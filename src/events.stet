@@ -1,6 +1,7 @@
 // What the readers did, as seen from the store.
 import ./feed { LogId }
-import ./store { Gap, Lease, ReaderId, Skip, Store }
+import ./leases { Lease, ReaderId }
+import ./store { Gap, Skip, Store }
 
 pub data Event { at: Duration, reader: ReaderId, log: LogId, change: Change }
 

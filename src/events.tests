@@ -1,4 +1,5 @@
 import ./encyclopedia
+import ./repairs { Fetch, Repair }
 
 test "a batch's applied and skipped edits are told in the log's order" {
   made = List.filled_by(6, number => feed.Edit {
@@ -13,7 +14,7 @@ test "a batch's applied and skipped edits are told in the log's order" {
   saved.claim_lease(0, 0, term: 0)
   saved.save(0, feed.Batch { log: 0, from: 0, start: 1, edits: [], is_last: false, log_size: 1 })
   pages = encyclopedia.Pages { edits: [made[4]], more_after: none }
-  saved.save_fetch(0, store.Fetch { log: 0, repair: store.Repair { up_to: 1 }, pages, up_to: 1 })
+  saved.save_fetch(0, Fetch { log: 0, repair: Repair { up_to: 1 }, pages, next_up_to: 1 })
 
   before = Bookmark(saved, 0)
   saved.save(0, feed.Batch {

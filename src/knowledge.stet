@@ -2,7 +2,7 @@
 //
 // Listings only ever add ancestry. That a log is finished is learned from the store alone.
 import ./feed { Listed, LogId }
-import ./store { Lease }
+import ./leases { Lease }
 
 pub type Knowledge {
   pub readonly parents: Map<LogId, List<LogId>> = Map(),  // For each log that was ever listed.

@@ -1,11 +1,12 @@
 // All that crosses the network. Readers never talk to each other.
 import ./feed { Batch, Listed, LogId }
-import ./store { Fetch, Lease, Repair, Roster }
+import ./leases { Lease, Roster }
+import ./repairs { Fetch, Repair }
 
 pub type Request =
   | list(wanted: Set<LogId>)             // To the feed, which answers with a listing.
   | read_log(log: LogId, from: Size)     // To the feed, which answers with a batch.
-  | fetch(LogId, Repair)                 // To the encyclopedia, which answers with some pages.
+  | fetch(LogId, Repair)                 // To the encyclopedia and the feed, which answer as one.
   | check_in(connected_at: Duration)     // To the store, which answers with its roster.
   | start(LogId)                         // To the store, which doesn't answer.
   | claim_lease(log: LogId, term: Size)  // To the store, which answers with the log's lease.
@@ -15,6 +16,6 @@ pub type Request =
 pub type Reply =
   | listing(List<Listed>)
   | batch(Batch)
-  | fetched(Fetch)
+  | fetched(Fetch)  // Some pages, from the encyclopedia, and how far to jump, from the feed.
   | roster(Roster)
   | lease(LogId, Lease)

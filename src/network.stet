@@ -1,7 +1,7 @@
 // The simulated network: when each message arrives, if it does, and what each listing leaves out.
 import random
 import ./feed { Feed, LogId }
-import ./store { ReaderId }
+import ./leases { ReaderId }
 
 pub type Percent = Int where 0 <= it <= 100
 

@@ -2,9 +2,10 @@
 // send. It never waits for a reply: each tick asks again, so a lost message only costs time.
 import ./feed { Batch, LogId }
 import ./knowledge { Knowledge }
+import ./leases { Lease, ReaderId, Roster }
 import ./messages { Reply, Request }
+import ./repairs { Fetch, Repair }
 import ./sharing
-import ./store { Fetch, Lease, ReaderId, Repair, Roster }
 
 // All of this is lost in a crash, and can be learned again.
 pub type Reader {

@@ -49,12 +49,18 @@ test "a gap or a log's end is saved, but only by the owner and at its position" 
 
 test "a log under repair is fetched, at once and at each tick, and isn't read" {
   var reader = Reader(0, lease_time: 5s)
-  (first, second) = (store.Repair { up_to: 9 }, store.Repair { up_to: 9, after: "Bee" })
+  (first, second) = (Repair { up_to: 9 }, Repair { up_to: 9, after: "Bee" })
   began = Lease { owner: 0, term: 1, position: 4, repair: Box.of(first) }
   expect reader.receive(:lease(0, began)) == [:fetch(0, first)]
   expect reader.tick() == [:check_in(0s), :list(Set()), :fetch(0, first)]
 
-  answer = Fetch { log: 0, repair: first, pages: Pages { edits: [], more_after: "Bee" }, up_to: 9 }
+  answer = Fetch {
+    log: 0,
+    repair: first,
+    pages: Pages { edits: [], more_after: "Bee" },
+    next_up_to: 9,
+  }
+
   expect reader.receive(:fetched(answer)) == [:save_fetch(answer)]
   moved_on = Reply.lease(0, Lease { ..began, repair: Box.of(second) })
   expect reader.receive(moved_on) == [:fetch(0, second)]

@@ -1,7 +1,7 @@
 // Reads the script of splits, merges and faults. Every mistake is found before the run begins.
 import ./feed { Feed, LogId }
+import ./leases { ReaderId }
 import ./lines { Line }
-import ./store { ReaderId }
 
 pub type Action =
   | split(parent: LogId, boundary: Text)

@@ -1,7 +1,7 @@
 // How the started logs are shared out. There's no leader: each reader works out everyone's share
 // from the roster, and claims its own. Readers that see the same roster never compete.
 import ./feed { LogId }
-import ./store { ReaderId, Roster }
+import ./leases { ReaderId, Roster }
 
 pub data Share { reader: ReaderId, logs: List<LogId> = [] }
 

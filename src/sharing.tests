@@ -1,4 +1,4 @@
-import ./store { Lease }
+import ./leases { Lease }
 
 type FewReaders = Int where 0 <= it < 4
 data Started { owner: FewReaders?, is_finished: Bool }

@@ -3,10 +3,10 @@ import ./cluster { Body, Cluster, Config, Count, MessageId }
 import ./edits { PlannedEdit }
 import ./events { Bookmark, Event }
 import ./feed { LogId }
+import ./leases { ReaderId }
 import ./network { Faults, Network }
 import ./promises
 import ./script { Action }
-import ./store { ReaderId }
 
 const tick_interval = 500ms
 

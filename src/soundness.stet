@@ -4,9 +4,11 @@
 import ./encyclopedia { Encyclopedia, is_covered }
 import ./feed { Batch, Edit, Feed, LogId }
 import ./knowledge { Knowledge }
+import ./leases { Lease }
 import ./messages { Reply, Request }
 import ./promises
-import ./store { Fetch, Lease, Repair, Skip, Store }
+import ./repairs { Fetch, Repair }
+import ./store { Skip, Store }
 
 pub spec fn is_true_request(source: Feed, saved: Store, request: Request) -> Bool {
   match request {
@@ -41,16 +43,17 @@ pub spec fn is_true_repair(source: Feed, saved: Store, log: LogId, repair: Repai
   saved.repairs_gaps and log < source.logs.size and repair.up_to <= source.logs[log].edits.size
 }
 
-// For the pages that it goes through, a fetch makes up for all of the log's edits before `up_to`.
-// It takes the jump over no more edits to the pages that earlier fetches went through.
+// For the pages that it goes through, a fetch makes up for all of the log's edits before
+// `next_up_to`. It takes the jump over no more edits to the pages that earlier fetches went
+// through.
 pub spec fn is_true_fetch(source: Feed, fetch: Fetch) -> Bool {
   fetch.log < source.logs.size
-    and fetch.repair.up_to <= fetch.up_to <= source.logs[fetch.log].edits.size
-    and (every at in fetch.repair.up_to..fetch.up_to {
+    and fetch.repair.up_to <= fetch.next_up_to <= source.logs[fetch.log].edits.size
+    and (every at in fetch.repair.up_to..fetch.next_up_to {
       not is_covered(source.logs[fetch.log].edits[at].page, fetch.repair.after)
     })
     and (every made in fetch.pages.edits { source.has_edit(made) })
-    and every at in 0..fetch.up_to {
+    and every at in 0..fetch.next_up_to {
       made = source.logs[fetch.log].edits[at]
       if fetch.pages.reach(made.page) and not is_covered(made.page, fetch.repair.after) {
         any latest in fetch.pages.edits {

@@ -2,10 +2,10 @@
 // feed, the store and every reader at once. No reader acts on it.
 import ./cluster { Cluster }
 import ./feed { LogId }
+import ./leases { ReaderId }
 import ./network { Network }
 import ./promises
 import ./sharing
-import ./store { ReaderId }
 
 pub type Status =
   | finished

@@ -1,6 +1,6 @@
 // Which readers keep dropping out. A reader makes a new connection whenever it restarts or is
 // reconnected. One that comes back twice without settling in between is unsteady until it settles.
-import ./store { ReaderId }
+import ./leases { ReaderId }
 
 // A reader has settled once it has been heard on one connection for as long as this many leases.
 const leases_to_settle = 4

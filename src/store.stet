@@ -1,58 +1,16 @@
 // What the readers share, and what outlives them: a lease and a position for each log that has been
 // started, and the edits that they've applied. It knows nothing of ancestry, or of fair shares.
-import ./encyclopedia { Pages }
 import ./feed { Batch, Edit, LogId }
+import ./leases { Lease, ReaderId, Roster }
 import ./promises
+import ./repairs { Fetch, Repair }
 import ./steadiness { Steadiness }
-
-pub type ReaderId = Size
-
-pub data Lease {
-  owner: ReaderId? = none,
-  term: Size = 0,      // Counts the changes of owner, so that only one of two rival claims wins.
-  position: Size = 0,  // The edits before this one have been applied, skipped or reported in a gap.
-  is_finished: Bool = false,
-  // It's boxed to keep leases small, since each roster copies them all.
-  repair: Box<Repair>? = none,
-}
-
-// How far a repair has got. No two repairs of a log have the same `up_to`.
-pub data Repair {
-  up_to: Size,          // The position will jump at least this far. Each fetch may move it on.
-  after: Text? = none,  // The last title that has been fetched and saved.
-}
-
-// Some pages, the state of the repair that asked for them, and its `up_to` once they're saved.
-pub data Fetch { log: LogId, repair: Repair, pages: Pages, up_to: Size }
-
-// Whether this is a later state of a log's lease than `other`. None of these fields goes back.
-pub fn Lease.is_newer_than(self, other: Lease) -> Bool {
-  @term > other.term
-    or @position > other.position
-    or (@position == other.position and @has_repaired_more_than(other))
-    or (@is_finished and not other.is_finished)
-}
-
-// A repair begins as the position moves. So at one position, a lease with no repair has ended it.
-fn Lease.has_repaired_more_than(self, other: Lease) -> Bool {
-  theirs = other.repair else return false
-  ours = @repair else return true
-  ours.after is some(title) and (if theirs.after is some(earlier) { title > earlier } else { true })
-}
 
 // The edits at the positions `from..to` of a log, which expired unread.
 pub data Gap { log: LogId, from: Size, to: Size }
 
 // The edit at this position of a log, which wasn't applied since its page's copy had got that far.
 pub data Skip { log: LogId, at: Size }
-
-// What a reader is told when it checks in. Its times are the store's, so clocks needn't agree.
-pub data Roster {
-  taken_at: Duration,
-  leases: Map<LogId, Lease>,
-  last_heard: Map<ReaderId, Duration>,
-  unsteady: Set<ReaderId>,
-}
 
 pub type Store {
   pub readonly repairs_gaps: Bool,
@@ -212,6 +170,7 @@ fn Store.apply_or_skip(edit self, batch: Batch) {
 
 // Only a log's owner may save a fetch, and only the next one of the repair that's under way. One
 // that's left over from an earlier repair may be older than the edits that this one will jump over.
+// It can't pass for this one's, since no two repairs of a log have the same `up_to` (see Repair).
 pub fn Store.accepts_fetch(self, reader: ReaderId, fetch: Fetch) -> Bool {
   lease = @leases.get(fetch.log) else return false
   lease.owner == reader and lease.repair?.value == fetch.repair
@@ -232,7 +191,7 @@ pub fn Store.save_fetch(edit self, reader: ReaderId, fetch: Fetch) {
   @fetch_count += 1
 
   edit lease = @leases[fetch.log]
-  up_to = fetch.up_to
+  up_to = fetch.next_up_to
   if fetch.pages.more_after is some(title) {
     lease.repair = Box.of(Repair { up_to, after: title })
   } else {
@@ -326,7 +285,7 @@ pub spec fn Store.has_skipped(self, before: Store, log: LogId, from: Int, to: In
 }
 
 pub spec fn Store.is_after_fetching(self, before: Store, fetch: Fetch) -> Bool {
-  (from, up_to) = (before.position(fetch.log), fetch.up_to)
+  (from, up_to) = (before.position(fetch.log), fetch.next_up_to)
   @has_moved_only(before, fetch.log)
     and before.repair(fetch.log) == fetch.repair
     and @has_refreshed(before, fetch.pages.edits)

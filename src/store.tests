@@ -1,3 +1,5 @@
+import ./encyclopedia { Pages }
+
 fn batch(from: Size, start: Size, end: Size, is_last: Bool = false) -> Batch {
   edits =
     List.filled_by(end - start, i => Edit { number: start + i, at: 0s, page: "A", summary: "" })
@@ -64,7 +66,7 @@ fn under_repair() -> Store {
 fn fetched(take repair: Repair, page: Str, number: Size, is_last: Bool) -> Fetch {
   edits: List<Edit> = [Edit { number, at: 0s, page, summary: "" }]
   pages = Pages { edits, more_after: if is_last { none } else { page } }
-  Fetch { log: 0, repair, pages, up_to: repair.up_to }
+  Fetch { log: 0, repair, pages, next_up_to: repair.up_to }
 }
 
 test "a log with a gap isn't finished or read further until it's repaired" {
@@ -97,12 +99,16 @@ test "an heir carries on from the last saved fetch, and the last one makes the p
 
 test "each fetch can take the jump further, but nothing is jumped over until the last" {
   var store = under_repair()
-  store.save_fetch(1, Fetch { ..fetched(Repair { up_to: 4 }, "A", 4, is_last: false), up_to: 5 })
+  store.save_fetch(1, Fetch {
+    ..fetched(Repair { up_to: 4 }, "A", 4, is_last: false),
+    next_up_to: 5,
+  })
+
   rest = Repair { up_to: 5, after: "A" }
   expect store.leases[0] == Lease { owner: 1, term: 1, position: 2, repair: Box.of(rest) }
   expect store.skipped.is_empty()
 
-  store.save_fetch(1, Fetch { ..fetched(rest, "B", 5, is_last: true), up_to: 6 })
+  store.save_fetch(1, Fetch { ..fetched(rest, "B", 5, is_last: true), next_up_to: 6 })
   expect store.leases[0] == Lease { owner: 1, term: 1, position: 6 }
   expect store.skipped.map(skip => skip.at) == [2, 3, 4, 5]
 }
