@@ -19,6 +19,20 @@ fn expect_ending(arguments: Str, exit_code: u8, ending: Str) {
   expect result.stdout.ends_with(ending)
 }
 
+// Every message arrives at once, and a listing leaves a log out only if it lags.
+const prompt_network = "--delay 0s --loss 0 --omit 0"
+const perfect_network = "{prompt_network} --repeats 0 --lag 0s"
+
+// Runs the command on a perfect network, and checks all that it prints.
+fn expect_run(edit_lines: Str, script_lines: Str, options: Str, exit_code: u8, stdout: Str) {
+  with_tool(() => {
+    write_file("edits", edit_lines)
+    write_file("script", script_lines)
+    expect run_command("edits script {perfect_network} {options}")
+      == CommandResult { exit_code, stdout }
+  })
+}
+
 test "it exits with 0 only if every edit was applied" with scenarios {
   with_tool(() => {
     expect_ending("edits script", 0, "3 edits: 3 applied, 0 lost in gaps, 0 unread\n")
@@ -51,9 +65,9 @@ fn time_of(words: Str, arguments: Str) -> Duration {
 
 test "--lag keeps a new log out of the listings, but for no longer than it says" with scenarios {
   with_tool(() => {
-    perfect = "edits split --delay 0s --loss 0 --omit 0 --seed {each(1..=3)}"
-    expect 2s < time_of("begins left", "{perfect} --lag 0s") < 4s
-    expect 10s < time_of("begins left", "{perfect} --lag 1h") < 1h + 4s
+    arguments = "edits split {prompt_network} --seed {each(1..=3)}"
+    expect 2s < time_of("begins left", "{arguments} --lag 0s") < 4s
+    expect 10s < time_of("begins left", "{arguments} --lag 1h") < 1h + 4s
   })
 }
 
@@ -158,34 +172,32 @@ test "a time past 30 days is refused, at the first line that has one" with scena
 }
 
 test "lines may end with a CR alone, in both files" with scenarios {
-  with_tool(() => {
-    write_file("cr_edits", "# my edits\r1s Ant\r2s Moon | fix the date\r4s Ant\r")
-    write_file("cr_script", "# my script\r3s split all at M into early late\r")
-    perfect = "--delay 0s --loss 0 --repeats 0 --lag 0s --omit 0"
-    expect run_command("cr_edits cr_script {perfect} --readers 1 --applied") == CommandResult {
-      exit_code: 0,
-      stdout: """
-          1.500s  r1 begins all
-          1.500s  r1 applies from all: #1 Ant
-          2.000s  r1 applies from all: #2 Moon | fix the date
-          3.000s  all splits at M into early and late
-          3.500s  r1 finishes all
-          4.500s  r1 begins early
-          4.500s  r1 begins late
-          4.500s  r1 applies from early: #3 Ant
-          4.500s  the readers have caught up:
+  expect_run(
+    edit_lines: "# my edits\r1s Ant\r2s Moon | fix the date\r4s Ant\r",
+    script_lines: "# my script\r3s split all at M into early late\r",
+    options: "--readers 1 --applied",
+    exit_code: 0,
+    stdout: """
+        1.500s  r1 begins all
+        1.500s  r1 applies from all: #1 Ant
+        2.000s  r1 applies from all: #2 Moon | fix the date
+        3.000s  all splits at M into early and late
+        3.500s  r1 finishes all
+        4.500s  r1 begins early
+        4.500s  r1 begins late
+        4.500s  r1 applies from early: #3 Ant
+        4.500s  the readers have caught up:
 
-             log    titles  applied  status
-        *    all    ..          2/2  finished
-        |\\
-        @ |  early  ..M         1/1  read by r1
-        | @  late   M..         0/0  read by r1
+           log    titles  applied  status
+      *    all    ..          2/2  finished
+      |\\
+      @ |  early  ..M         1/1  read by r1
+      | @  late   M..         0/0  read by r1
 
-        3 edits: 3 applied, 0 lost in gaps, 0 unread
+      3 edits: 3 applied, 0 lost in gaps, 0 unread
 
-        """,
-    }
-  })
+      """,
+  )
 }
 
 test "a message's line number counts LF, CR LF and CR" with scenarios {
@@ -247,25 +259,27 @@ test "a value that's wrong in another way isn't said to be past the limit" with 
   })
 }
 
-test "options at their limits are allowed, and --help gives the limits" with scenarios {
+test "options at their limits are allowed" with scenarios {
+  expect_run(
+    edit_lines: "1s Ant\n",
+    script_lines: "",
+    options: "--readers 1000 --patience 30d --retention 365d",
+    exit_code: 0,
+    stdout: """
+        1.000s  r1 begins all
+        1.500s  the readers have caught up:
+
+         log  titles  applied  status
+      @  all  ..          1/1  read by r1
+
+      1 edit: 1 applied, 0 lost in gaps, 0 unread
+
+      """,
+  )
+}
+
+test "--help gives the limits" with scenarios {
   with_tool(() => {
-    write_file("one", "1s Ant\n")
-    perfect = "--delay 0s --loss 0 --repeats 0 --lag 0s --omit 0"
-    expect run_command("one empty {perfect} --readers 1000 --patience 30d --retention 365d")
-      == CommandResult {
-        exit_code: 0,
-        stdout: """
-            1.000s  r1 begins all
-            1.500s  the readers have caught up:
-
-             log  titles  applied  status
-          @  all  ..          1/1  read by r1
-
-          1 edit: 1 applied, 0 lost in gaps, 0 unread
-
-          """,
-      }
-
     help = run_command("--help").stdout.lines().map(line => "{line}")
     for (option, limit) in [
       ("--readers", "1,000"),
@@ -275,16 +289,6 @@ test "options at their limits are allowed, and --help gives the limits" with sce
     ] {
       expect help.any(line => line.contains(option) and line.contains("(at most {limit})"))
     }
-  })
-}
-
-// Runs the command on a perfect network.
-fn expect_run(edit_lines: Str, script_lines: Str, options: Str, exit_code: u8, stdout: Str) {
-  with_tool(() => {
-    write_file("edits", edit_lines)
-    write_file("script", script_lines)
-    perfect = "--delay 0s --loss 0 --repeats 0 --lag 0s --omit 0"
-    expect run_command("edits script {perfect} {options}") == CommandResult { exit_code, stdout }
   })
 }
 
