@@ -60,3 +60,34 @@ test "a # inside a word, tabs around a title and any summary are allowed" with s
       """,
   )
 }
+
+test "titles are compared by their bytes, and an edit comes before a split at its time"
+    with scenarios {
+  expect_run(
+    edit_lines: "2.2s Zebra\n3s New York\n3s New Jersey\n3s ant\n",
+    script_lines: "2.2s split all at New   York into early late\n",
+    options: "--readers 1 --applied",
+    exit_code: 0,
+    stdout: """
+        1.500s  r1 begins all
+        2.200s  all splits at New York into early and late
+        2.500s  r1 applies from all: #1 Zebra
+        2.500s  r1 finishes all
+        3.500s  r1 begins early
+        3.500s  r1 begins late
+        3.500s  r1 applies from early: #3 New Jersey
+        3.500s  r1 applies from late: #2 New York
+        3.500s  r1 applies from late: #4 ant
+        3.500s  the readers have caught up:
+
+           log    titles      applied  status
+      *    all    ..              1/1  finished
+      |\\
+      @ |  early  ..New York      1/1  read by r1
+      | @  late   New York..      2/2  read by r1
+
+      4 edits: 4 applied, 0 lost in gaps, 0 unread
+
+      """,
+  )
+}

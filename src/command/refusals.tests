@@ -71,6 +71,20 @@ test "a note after a line is refused, and so is a tab inside a title" with scena
   })
 }
 
+test "a merge of logs that aren't neighbors is refused" with scenarios {
+  with_tool(() => {
+    write_file("edits", "1s Ant\n")
+    write_file(
+      "script",
+      "2s split all at M into a m\n3s split m at T into m2 t\n4s merge a t into ends\n",
+    )
+    expect run_command("edits script") == CommandResult {
+      exit_code: 2,
+      stderr: "follow: script:3: only two neighboring logs can be merged\n",
+    }
+  })
+}
+
 test "an option that's past its limit is refused" with scenarios {
   with_tool(() => {
     (option, message) = each(
