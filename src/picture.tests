@@ -1,17 +1,10 @@
 import ./edits
-import ./network { Faults }
-import ./simulation { Settings, Simulation }
+import ./runs { calm }
+import ./simulation { Settings }
 
 fn picture_after(text: Str, edit_lines: Str = "") -> Text {
-  settings = Settings { reader_count: 2, batch_size: 3, retention: 2s, faults: Faults {}, seed: 1 }
-  var run = Simulation(settings, edits.parse(edit_lines))
-  parsed = script.parse(text, 2)
-  for step in parsed.steps {
-    run.run_to(step.at)
-    run.perform(step.action)
-  }
-
-  draw(run.cluster, run.network, parsed.log_names).trim_end()
+  run = runs.after_script(Settings { ..calm, retention: 2s }, edits.parse(edit_lines), text)
+  draw(run.cluster, run.network, script.parse(text, calm.reader_count).log_names).trim_end()
 }
 
 const outage = """

@@ -1,24 +1,18 @@
 import time
 import ./network { Faults }
+import ./runs { calm }
 import ./scenes { Scene, SceneEdit }
 
 fn play_texts(
   edit_lines: Str,
   script_lines: Str,
-  retention: Duration = 1h,
+  retention: Duration = calm.retention,
   repairs_gaps: Bool = false,
 ) -> Report {
   play(Plan {
-    settings: Settings {
-      reader_count: 2,
-      batch_size: 3,
-      retention,
-      faults: Faults {},
-      seed: 1,
-      repairs_gaps,
-    },
+    settings: Settings { ..calm, retention, repairs_gaps },
     edits: edits.parse(edit_lines),
-    script: script.parse(script_lines, 2),
+    script: script.parse(script_lines, calm.reader_count),
     patience: 10s,
     lists_edits: true,
   })

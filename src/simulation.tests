@@ -1,8 +1,8 @@
 import random
 import ./audit
+import ./runs { calm }
 import ./script { Step }
 
-const calm = Settings { reader_count: 2, batch_size: 3, retention: 1h, faults: Faults {}, seed: 1 }
 const rough = Faults { delay: 800ms, loss: 25, repeats: 25, lag: 4s, omissions: 50 }
 
 // Sixty edits, one every half second, to three pages in turn.
@@ -12,13 +12,7 @@ fn steady_edits() -> List<PlannedEdit> {
 }
 
 fn run(settings: Settings, text: Str) -> Simulation {
-  var simulation = Simulation(settings, steady_edits())
-  for step in script.parse(text, settings.reader_count).steps {
-    simulation.run_to(step.at)
-    audit.expect_rules_hold(simulation.cluster)
-    simulation.perform(step.action)
-  }
-
+  var simulation = runs.after_script(settings, steady_edits(), text)
   simulation.run_to_end(patience: 2m)
   audit.expect_rules_hold(simulation.cluster)
   simulation

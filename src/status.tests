@@ -1,19 +1,13 @@
 import ./cluster { Body }
 import ./edits
-import ./network { Faults }
+import ./runs { calm }
 import ./scenes
 import ./script
-import ./simulation { Settings, Simulation }
+import ./simulation { Simulation }
 
 // The status of each log after the script's last line, with two readers and a perfect network.
 fn statuses_after(text: Str) -> List<Status> {
-  settings = Settings { reader_count: 2, batch_size: 3, retention: 1h, faults: Faults {}, seed: 1 }
-  var run = Simulation(settings, [])
-  for step in script.parse(text, 2).steps {
-    run.run_to(step.at)
-    run.perform(step.action)
-  }
-
+  run = runs.after_script(calm, [], text)
   List.filled_by(run.cluster.feed.logs.size, log => of_log(run.cluster, run.network, log))
 }
 
@@ -98,8 +92,7 @@ test "a log starts exactly when the blockers that it's shown with are taken away
   scene = scenes.random_scene(seed)
   var run = Simulation(scene.settings, edits.parse(scene.edit_lines))
   for step in script.parse(scene.script_lines, scene.settings.reader_count).steps {
-    run.run_to(step.at)
-    run.perform(step.action)
+    runs.play_step(edit run, step)
     expect_blockers_are_real(run.cluster, run.network)
   }
 }
