@@ -35,7 +35,7 @@ fn expect_every_edit_accounted_for(cluster: Cluster) {
   for gap in cluster.store.gaps {
     expect gap.from < gap.to
     for lost in cluster.feed.logs[gap.log].edits[gap.from..gap.to] {
-      expect lost.at + cluster.config.retention <= cluster.feed.now
+      expect lost.at + cluster.feed.retention <= cluster.feed.now
       accounted.push(lost.number)
     }
   }
@@ -56,7 +56,7 @@ fn newest_by_page(edits: [Edit]) -> Map<Text, Size> {
 fn expect_copies_are_the_newest_saved(cluster: Cluster) {
   saved = cluster.store.applied + cluster.store.refreshed
   expect Set.of(saved.map(made => made.number)).size == saved.size
-  if cluster.config.repairs_gaps {
+  if cluster.store.repairs_gaps {
     expect cluster.store.copies == newest_by_page(saved)
   } else {
     expect cluster.store.refreshed.is_empty() and cluster.store.skipped.is_empty()

@@ -7,18 +7,9 @@ import ./messages { Reply, Request }
 import ./promises
 import ./reader { Reader }
 import ./repairs { Fetch, Repair }
+import ./settings { Count, Settings }
 import ./soundness
 import ./store { Store }
-
-pub type Count = Int where it >= 1
-
-pub data Config {
-  reader_count: Count,
-  batch_size: Count,
-  retention: Duration,
-  lease_time: Duration,
-  repairs_gaps: Bool = false,
-}
 
 // Messages are numbered in the order that they were sent.
 pub type MessageId = Size
@@ -28,7 +19,8 @@ pub data Message { reader: ReaderId, body: Body }
 pub type Body = request(Request) | reply(Reply)
 
 pub type Cluster {
-  pub readonly config: Config,
+  batch_size: Count,
+  pub readonly lease_time: Duration,
   pub readonly feed: Feed,
   pub readonly encyclopedia: Encyclopedia,  // Only repairs need it, so it's empty without them.
   pub readonly store: Store,
@@ -73,13 +65,17 @@ spec fn is_true_body(source: Feed, saved: Store, body: Body) -> Bool {
   }
 }
 
-pub fn Cluster.new(config: Config) -> Cluster {
+pub fn Cluster.new(chosen: Settings, lease_time: Duration) -> Cluster {
+  claim result.feed.retention == chosen.retention
+  claim result.store.repairs_gaps == chosen.repairs_gaps
+
   Cluster {
-    config,
-    feed: Feed.new(config.retention),
+    batch_size: chosen.batch_size,
+    lease_time,
+    feed: Feed.new(chosen.retention),
     encyclopedia: Encyclopedia.new(),
-    store: Store.new(config.lease_time, config.repairs_gaps),
-    readers: List<Reader?>.filled_by(config.reader_count, id => Reader(id, config.lease_time)),
+    store: Store.new(lease_time, chosen.repairs_gaps),
+    readers: List<Reader?>.filled_by(chosen.reader_count, id => Reader(id, lease_time)),
   }
 }
 
@@ -99,7 +95,7 @@ pub fn Cluster.merge(edit self, one: LogId, other: LogId) { @feed.merge(one, oth
 pub fn Cluster.crash(edit self, id: ReaderId) { @readers[id] = none }
 
 pub fn Cluster.restart(edit self, id: ReaderId) {
-  @readers[id] = Reader(id, @config.lease_time, connected_at: @feed.now)
+  @readers[id] = Reader(id, @lease_time, connected_at: @feed.now)
 }
 
 pub fn Cluster.reconnect(edit self, id: ReaderId) {
@@ -141,7 +137,7 @@ fn Cluster.serve(edit self, from: ReaderId, request: Request, left_out: Set<LogI
 
   match request {
     :list(wanted) => @reply(from, :listing(@feed.list(wanted, left_out)))
-    :read_log(log, position) => @reply(from, :batch(@feed.read(log, position, @config.batch_size)))
+    :read_log(log, position) => @reply(from, :batch(@feed.read(log, position, @batch_size)))
     :fetch(log, repair) => @reply(from, :fetched(@answer_fetch(log, repair)))
     :check_in(connected_at) => {
       @store.check_in(from, connected_at, @feed.now)
@@ -161,7 +157,7 @@ fn Cluster.serve(edit self, from: ReaderId, request: Request, left_out: Set<LogI
 // are read at one moment, or the jump could pass an edit that's newer than the page that was
 // fetched.
 fn Cluster.answer_fetch(self, log: LogId, repair: Repair) -> Fetch {
-  pages = @encyclopedia.fetch(@feed.logs[log].titles, repair.after, @config.batch_size)
+  pages = @encyclopedia.fetch(@feed.logs[log].titles, repair.after, @batch_size)
 
   // To jump over an edit that the repair has missed would leave its page stale.
   next_up_to = repairs.first_missed(@feed.logs[log].edits, repair.up_to, repair.after)

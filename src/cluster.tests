@@ -4,6 +4,7 @@ import ./leases { Lease }
 import ./summary { Tally }
 
 const pages: List<Text> = ["Ant", "Bee", "Cat", "Dog", "Eel", "Fox"]
+const trio = Settings { reader_count: 3, batch_size: 2, retention: 1h }
 
 // Does one random thing. Any message may be picked, however old it is or often it was delivered.
 fn Cluster.take_random_step(edit self, edit rng: random.Rng) {
@@ -46,8 +47,7 @@ test "the rules hold under any faults, and once those stop, the readers catch up
   var rng = random.new(seed)
   retention = [3s, 15s, 1h][rng.below(3)]
   repairs_gaps = each(false, true)
-  var cluster =
-    Cluster(Config { reader_count: 3, batch_size: 2, retention, lease_time: 3s, repairs_gaps })
+  var cluster = Cluster(Settings { ..trio, retention, repairs_gaps }, lease_time: 3s)
   for _ in 0..100 {
     before = cluster.store
     for _ in 0..15 { cluster.take_random_step(edit rng) }
@@ -74,7 +74,7 @@ test "the rules hold under any faults, and once those stop, the readers catch up
 
 // Reader 0 holds the first log, and has applied its one edit.
 fn with_one_owner() -> Cluster {
-  var cluster = Cluster(Config { reader_count: 3, batch_size: 2, retention: 1h, lease_time: 3s })
+  var cluster = Cluster(trio, lease_time: 3s)
   cluster.publish("Ant", "")
   for _ in 0..4 { cluster.take_calm_round() }
   expect cluster.store.leases[0] == Lease { owner: 0, term: 1, position: 1 }
@@ -114,14 +114,8 @@ fn Cluster.save_next_fetch(edit self) {
 
 // Three edits have expired. The repair has saved its fetch of Bee, and has Dog and Fox to go.
 fn partly_repaired() -> Cluster {
-  var cluster = Cluster(Config {
-    reader_count: 1,
-    batch_size: 1,
-    retention: 10s,
-    lease_time: 3s,
-    repairs_gaps: true,
-  })
-
+  alone = Settings { reader_count: 1, batch_size: 1, retention: 10s, repairs_gaps: true }
+  var cluster = Cluster(alone, lease_time: 3s)
   for _ in 0..4 { cluster.take_calm_round() }
   for page in ["Bee", "Dog", "Fox"] { cluster.publish(page, "") }
   cluster.advance(1m)

@@ -1,7 +1,6 @@
 import cli
 import io
 import system
-import ./cluster { Count }
 import ./edits
 import ./lines { BadLine }
 import ./network { Faults, Percent }
@@ -9,7 +8,7 @@ import ./overflow
 import ./promises
 import ./report { Plan }
 import ./script
-import ./simulation { Settings }
+import ./settings { Count, Settings }
 
 // Simulates readers that follow a change feed as its logs split and merge.
 data Options {

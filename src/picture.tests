@@ -1,6 +1,6 @@
 import ./edits
 import ./runs { calm }
-import ./simulation { Settings }
+import ./settings { Settings }
 
 fn picture_after(text: Str, edit_lines: Str = "") -> Text {
   run = runs.after_script(Settings { ..calm, retention: 2s }, edits.parse(edit_lines), text)

@@ -6,7 +6,8 @@ import ./feed { Edit, Feed }
 import ./picture
 import ./promises
 import ./script { Action, Script, reader_name }
-import ./simulation { Settings, Simulation }
+import ./settings { Settings }
+import ./simulation { Simulation }
 import ./store { Gap }
 import ./summary { Tally }
 

@@ -1,18 +1,12 @@
 // How the tests of several modules set up a run, and play a script in it.
 import ./audit
 import ./edits { PlannedEdit }
-import ./network { Faults }
 import ./script { Step }
-import ./simulation { Settings, Simulation }
+import ./settings { Settings }
+import ./simulation { Simulation }
 
 // Two readers on a perfect network, with a retention that outlasts the tests' scripts.
-pub const calm = Settings {
-  reader_count: 2,
-  batch_size: 3,
-  retention: 1h,
-  faults: Faults {},
-  seed: 1,
-}
+pub const calm = Settings { reader_count: 2, batch_size: 3, retention: 1h }
 
 // Runs up to the step's time, checks the spec's rules, and takes the step.
 pub fn play_step(edit run: Simulation, step: Step) {

@@ -2,7 +2,7 @@
 // any of the program's code: which logs there are, and which edits each one gets.
 import random
 import ./network { Faults }
-import ./simulation { Settings }
+import ./settings { Settings }
 
 const pages: List<Text> = ["Ant", "Bee", "Cat", "Dog", "Eel", "Fox"]
 

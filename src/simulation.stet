@@ -1,5 +1,5 @@
 // Runs a cluster in simulated time. It only chooses what happens next, and a seed repeats a run.
-import ./cluster { Body, Cluster, Config, Count, MessageId }
+import ./cluster { Body, Cluster, MessageId }
 import ./edits { PlannedEdit }
 import ./events { Bookmark, Event }
 import ./feed { LogId }
@@ -7,17 +7,9 @@ import ./leases { ReaderId }
 import ./network { Faults, Network }
 import ./promises
 import ./script { Action }
+import ./settings { Settings }
 
 const tick_interval = 500ms
-
-pub data Settings {
-  reader_count: Count,
-  batch_size: Count,
-  retention: Duration,
-  faults: Faults,
-  seed: Int,
-  repairs_gaps: Bool = false,
-}
 
 // A lease has to outlast several round trips, or live readers would keep taking each other's logs.
 fn lease_time(faults: Faults) -> Duration { max(5s, faults.delay * 10) }
@@ -48,19 +40,16 @@ pub type Simulation {
   }
   claim every method { @planned == old @planned }
 
-pub fn Simulation.new(settings: Settings, take planned: List<PlannedEdit>) -> Simulation {
+pub fn Simulation.new(chosen: Settings, take planned: List<PlannedEdit>) -> Simulation {
   claim result.planned == old planned
 
-  Settings { reader_count, batch_size, retention, faults, seed, repairs_gaps } = settings
-  config = Config {
-    reader_count,
-    batch_size,
-    retention,
-    lease_time: lease_time(faults),
-    repairs_gaps,
+  Settings { reader_count, faults, seed, .. } = chosen
+  var run = Simulation {
+    cluster: Cluster(chosen, lease_time(faults)),
+    network: Network(faults, seed),
+    planned,
   }
 
-  var run = Simulation { cluster: Cluster(config), network: Network(faults, seed), planned }
   run.schedule_next_edit()
   for id in 0..reader_count {
     run.schedule(tick_interval * (id + 1) / reader_count, :tick(id))
@@ -90,7 +79,7 @@ pub fn Simulation.run_to(edit self, time: Duration) {
 // lapse, and as long again for the round trips in which an heir claims the log, reads it and saves.
 pub fn Simulation.run_to_end(edit self, patience: Duration) {
   if @planned.last()?.at is some(last) and last > @now() { @run_to(last) }
-  longest_lull = patience + @network.faults.lag + @cluster.config.lease_time * 2
+  longest_lull = patience + @network.faults.lag + @cluster.lease_time * 2
   var progress = @progress(), progressed_at = @now()
   while not @is_caught_up() and @now() - progressed_at < longest_lull {
     @run_to(@now() + tick_interval)

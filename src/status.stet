@@ -55,7 +55,7 @@ pub fn of_log(nodes: Cluster, links: Network, log: LogId) -> Status {
   if lease.is_finished { return :finished }
   if lease.owner is some(owner) { return :held(holder(nodes, links, owner)) }
 
-  shares = sharing.shares(nodes.store.roster(nodes.feed.now), nodes.config.lease_time)
+  shares = sharing.shares(nodes.store.roster(nodes.feed.now), nodes.lease_time)
   if shares.first_where(share => share.logs.has(log))?.reader is some(reader) {
     return :unclaimed(:due_to(holder(nodes, links, reader)))
   }
