@@ -1,10 +1,9 @@
 // The layout that both input files share: each line is a time and then what happens at that time.
 // Blank lines, and those that begin with #, are skipped.
 import time
+import ./limits { max_time }
 import ./overflow
 
-// A run takes longer the more time it simulates, even if nothing happens.
-const max_time = 24h * 30
 pub type Time = Duration where 0s <= it <= max_time
 
 pub data Line { number: Int, at: Time, rest: Str }
@@ -64,7 +63,7 @@ fn parse_time(word: Str) -> Time? { Time.of(try time.parse_duration(word)) }
 
 fn problem_with_time(word: Str) -> Text {
   if (time.parse_duration(word) is some(at) and at > max_time) or overflow.is_huge_duration(word) {
-    "{word} is past the limit of 30 days (30d). Times count from the start of the run"
+    "{word} is past the limit of {limits.max_time_in_words}. Times count from the start of the run"
   } else {
     "expected a time such as 1.5s, but found {word}"
   }

@@ -2,9 +2,9 @@ import cli
 import io
 import system
 import ./edits
+import ./limits { Delay, Length, Readers, Wait }
 import ./lines { BadLine }
 import ./network { Faults, Percent }
-import ./overflow
 import ./promises
 import ./report { Plan }
 import ./script
@@ -29,26 +29,14 @@ data Options {
   repair: Bool,   // after a gap, fetch the log's pages afresh and jump ahead
 }
 
-type Length = Duration where it >= 0s, "can't be negative"
-type Readers = Count where it <= 1000, "the limit is 1,000"
-type Delay = Length where it <= 1h, "the limit is one hour (1h)"
-type Wait = Length where it <= 720h, "the limit is 30 days (30d)"
-
 Options is cli.Cli { edits as "EDITS", script as "SCRIPT" }
 
-// cli can't try a `where` on a value that's too large to hold, so its message leaves the limit out.
+// A value that's too large to hold is refused in the same words as any other that's past its limit.
 fn with_limit_named(take e: cli.Error) -> cli.Error {
   position = e.position else return e
   argument: Str = Env.args()[position]
   value = argument.strip_prefix("{e.name}=") else argument
-  limit: LogLine = match e.name.unquoted() {
-    "--readers" if overflow.is_huge_int(value) => "1,000"
-    "--delay" if overflow.is_huge_duration(value) => "one hour (1h)"
-    "--lag" | "--patience" if overflow.is_huge_duration(value) => "30 days (30d)"
-    else => return e
-  }
-
-  cli.invalid("follow", "{e.name}: the limit is {limit}")
+  limits.refusal_of_huge(e.name.unquoted(), value) else e
 }
 
 data BadInput { message: Text }

@@ -129,6 +129,10 @@ test "a value that's wrong in another way isn't said to be past the limit" with 
     (option, message) = each(
       ("--readers 0", "--readers must be at least 1"),
       ("--readers -99999999999999999999", "--readers is out of range"),
+      ("--readers 99999999999d", "--readers has to be an integer"),
+      ("--batch 99999999999999999999", "--batch is out of range"),
+      ("--retention 99999999999d", "--retention has to be a length of time"),
+      ("--delay 99999999999999999999", "--delay has to be a length of time"),
       ("--delay soon", "--delay has to be a length of time"),
       ("--lag=-99999999999d", "--lag has to be a length of time"),
     )
