@@ -6,7 +6,7 @@ import ./limits { Delay, Length, Readers, Wait }
 import ./lines { BadLine }
 import ./network { Faults, Percent }
 import ./promises
-import ./report { Plan }
+import ./report { Plan, Report }
 import ./script
 import ./settings { Count, Settings }
 
@@ -127,11 +127,14 @@ fn main() -> u8 {
     return io.report(2, "follow: {system.unquoted_line(e.message)}")
   }
 
-  outcome = report.play(plan)
-  io.with_stdout(add => add(outcome.text)) catch e {
+  Report { text, outcome, .. } = report.play(plan)
+  io.with_stdout(add => add(text)) catch e {
     return io.report(3, "follow: the output is incomplete: {e}")
   }
 
-  if outcome.is_complete { return 0 }
-  if outcome.run.cluster.store.repairs_gaps and outcome.run.is_caught_up() { 4 } else { 1 }
+  match outcome {
+    :complete => 0
+    :incomplete => 1
+    :repaired => 4
+  }
 }

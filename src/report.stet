@@ -19,17 +19,22 @@ pub data Plan {
   lists_edits: Bool,
 }
 
-// A run is complete if the readers caught up, and lost nothing.
-pub data Report { text: Text, is_complete: Bool, run: Simulation }
+pub type Outcome =
+  | complete    // The readers caught up, and lost nothing.
+  | repaired    // They caught up through a gap, in a run that repairs.
+  | incomplete  // They got stuck, or there was a gap that nothing repaired.
+
+// `run` is here for the claims to speak of.
+pub data Report { text: Text, outcome: Outcome, run: Simulation }
 
 type Narrator { run: Simulation, names: List<Text>, lists_edits: Bool, text: Text = "" }
 
 pub fn play(take plan: Plan) -> Report {
-  claim if result.is_complete {
+  claim if result.outcome == :complete {
     promises.all_are_applied(old plan.edits, result.run.cluster.store)
   }
 
-  claim result.is_complete
+  claim (result.outcome == :complete)
     == (result.run.is_caught_up() and result.run.cluster.store.gaps.is_empty())
 
   var narrator = Narrator {
@@ -48,8 +53,14 @@ pub fn play(take plan: Plan) -> Report {
   narrator.run.run_to_end(plan.patience)
   narrator.tell_events()
   narrator.tell_ending()
-  is_complete = narrator.run.is_caught_up() and narrator.run.cluster.store.gaps.is_empty()
-  Report { text: take narrator.text, is_complete, run: take narrator.run }
+  outcome = outcome_of(narrator.run)
+  Report { text: take narrator.text, outcome, run: take narrator.run }
+}
+
+fn outcome_of(run: Simulation) -> Outcome {
+  if not run.is_caught_up() { return :incomplete }
+  if run.cluster.store.gaps.is_empty() { return :complete }
+  if run.cluster.store.repairs_gaps { :repaired } else { :incomplete }
 }
 
 fn Narrator.tell_action(edit self, action: Action) {

@@ -23,7 +23,7 @@ test "a page's edits wait for a crashed reader's log, and stay in order" {
     "5s Moth | first\n7s Moth | second\n7s Ant",
     "0s split all at M into a m\n4s crash r2\n6s merge a m into whole",
   )
-  expect report.is_complete
+  expect report.outcome == :complete
   expect report.text == """
       0.000s  all splits at M into a and m
       1.250s  r1 begins all
@@ -60,7 +60,7 @@ test "a parent that has expired and left the listings is found, and reported as 
     "0s crash r1\n0s crash r2\n2s split all at M into a m\n4s merge a m into whole\n20s restart r1",
     retention: 12s,
   )
-  expect not report.is_complete
+  expect report.outcome == :incomplete
   expect report.text.ends_with("""
     5 edits: 1 applied, 4 lost in gaps, 0 unread
     gap in all: 3 edits expired unread, from position 0, to Moth | Ant
@@ -86,7 +86,7 @@ test "a gap in the middle of a log names only the pages that lost an edit in it"
 
 test "a run that's stuck says so, and counts what's unread" {
   report = play_texts("1s Ant", "0s hide all")
-  expect not report.is_complete and report.text.contains("the readers are STUCK:")
+  expect report.outcome == :incomplete and report.text.contains("the readers are STUCK:")
   expect report.text.ends_with("1 edit: 0 applied, 0 lost in gaps, 1 unread\n")
 }
 
@@ -147,7 +147,7 @@ fn expect_true_story(scene: Scene) -> Report {
     lists_edits: true,
   })
 
-  expect report.is_complete == onlooker.follow_to_the_end(scene, report.text)
+  expect (report.outcome == :complete) == onlooker.follow_to_the_end(scene, report.text)
   report
 }
 
@@ -171,5 +171,5 @@ test "one working reader is enough to catch up, once nothing is hidden or paused
 
   report = expect_true_story(scene)
   expect report.text.contains("the readers have caught up:")
-  expect report.is_complete or scene.settings.retention < 1h
+  expect report.outcome == :complete or scene.settings.retention < 1h
 }
