@@ -5,7 +5,7 @@ import ./feed { LogId }
 import ./graph
 import ./network { Network }
 import ./script { reader_name }
-import ./status { Blocker, Holder, Status }
+import ./status { Blocker, ReaderState, Status }
 import ./titles { Titles }
 
 type Scene { nodes: read Cluster, statuses: List<Status>, skipped_counts: List<Int>, names: [Text] }
@@ -56,9 +56,10 @@ fn Scene.describe(self, log: LogId) -> Text {
     :held(holder) if holder.outage is not none => "held by {who(holder)}"
     :held(holder) if @nodes.store.is_under_repair(log) => "under repair by {who(holder)}"
     :held(holder) => "read by {who(holder)}"
-    :unclaimed(:due_to(holder)) => "ready, and waits to be claimed by {who(holder)}"
+    :unclaimed(:due_to(heir)) => "ready, and waits to be claimed by {who(heir)}"
     :unclaimed(:anyone) => "ready, and waits to be claimed"
-    :unclaimed(:nobody) => "ready, and waits for a live reader"
+    // "Live" means working here, and not lately heard from (see the top of status.stet).
+    :unclaimed(:no_working_reader) => "ready, and waits for a live reader"
     :waiting(blockers) if blockers.is_empty() => "ready, and about to be started"
     :waiting(blockers) => "waits for " + blockers.map(blocker => @explain(blocker)).join(" and ")
   }
@@ -69,7 +70,7 @@ fn Scene.explain(self, blocker: Blocker) -> Text {
     :parent(parent) => "{@names[parent]} ({@in_brief(parent)})"
     :unlisted => "a listing that shows it"
     :hidden => "a listing that shows it (it's hidden)"
-    :no_readers => "a working reader"
+    :no_working_reader => "a working reader"
   }
 }
 
@@ -85,7 +86,7 @@ fn Scene.in_brief(self, log: LogId) -> Text {
   }
 }
 
-fn who(holder: Holder) -> Text {
-  name = reader_name(holder.reader)
-  if holder.outage is some(outage) { "{name}, {outage.name}" } else { name }
+fn who(state: ReaderState) -> Text {
+  name = reader_name(state.reader)
+  if state.outage is some(outage) { "{name}, {outage.name}" } else { name }
 }

@@ -5,7 +5,8 @@ import ./leases { ReaderId, Roster }
 
 pub data Share { reader: ReaderId, logs: List<LogId> = [] }
 
-// The readers that the store has heard from lately, in order. The others are presumed dead.
+// The readers that the store has heard from lately, in order. The others are presumed dead. A live
+// one may have just crashed, so this isn't the drawing's "live", which means running and connected.
 fn live_readers(roster: Roster, lease_time: Duration) -> List<ReaderId> {
   claim every reader: ReaderId {
     result.count_of(reader) == if is_live(roster, lease_time, reader) { 1 } else { 0 }

@@ -1,5 +1,9 @@
 // Where each log stands, and what's holding it up. This is the view from outside, which sees the
 // feed, the store and every reader at once. No reader acts on it.
+//
+// A reader is working if it's running and connected. The drawing calls that "live" too, but it
+// isn't what sharing.stet means by the word: a reader that has just crashed is still live to its
+// peers, and one that has just come back is working before it's live to them.
 import ./cluster { Cluster }
 import ./feed { LogId }
 import ./leases { ReaderId }
@@ -9,23 +13,24 @@ import ./sharing
 
 pub type Status =
   | finished
-  | held(Holder)
+  | held(ReaderState)
   | unclaimed(Claimant)     // It's ready, and has no owner yet.
   | waiting(List<Blocker>)  // With no blockers, a reader will start it once the news arrives.
 
 pub type Claimant =
-  | due_to(Holder)  // The log falls in this reader's share.
-  | anyone          // It's in no share yet, but a reader is working, and has only to check in.
-  | nobody          // It's in no share, and every reader has crashed or is disconnected.
+  | due_to(ReaderState)  // The log falls in this reader's share.
+  | anyone               // It's in no share yet, but a reader is working, and has only to check in.
+  | no_working_reader    // It's in no share, and every reader has crashed or is disconnected.
 
-pub data Holder { reader: ReaderId, outage: Outage? }
+// The reader is working if it has no outage.
+pub data ReaderState { reader: ReaderId, outage: Outage? }
 pub type Outage = crashed | disconnected
 
 pub type Blocker =
-  | parent(LogId)  // It isn't finished.
-  | unlisted       // No working reader has seen the log in a listing yet.
-  | hidden         // The same, and the script is keeping it out of them.
-  | no_readers     // Every reader has crashed or is disconnected.
+  | parent(LogId)      // It isn't finished.
+  | unlisted           // No working reader has seen the log in a listing yet.
+  | hidden             // The same, and the script is keeping it out of them.
+  | no_working_reader  // Every reader has crashed or is disconnected.
 
 pub fn of_log(nodes: Cluster, links: Network, log: LogId) -> Status {
   claim (result is :waiting(_)) == not nodes.store.leases.has(log)
@@ -48,23 +53,19 @@ pub fn of_log(nodes: Cluster, links: Network, log: LogId) -> Status {
   claim if result is :unclaimed(:due_to(heir)) { has_true_outage(nodes, links, heir) }
 
   // A log is said to wait for a live reader only if every reader is crashed or disconnected.
-  claim if result is :unclaimed(:nobody) { not has_working_reader(nodes, links) }
+  claim if result is :unclaimed(:no_working_reader) { not has_working_reader(nodes, links) }
   claim if result is :unclaimed(:anyone) { has_working_reader(nodes, links) }
 
   lease = nodes.store.leases.get(log) else return :waiting(blockers(nodes, links, log))
   if lease.is_finished { return :finished }
-  if lease.owner is some(owner) { return :held(holder(nodes, links, owner)) }
+  if lease.owner is some(owner) { return :held(state_of(nodes, links, owner)) }
 
   shares = sharing.shares(nodes.store.roster(nodes.feed.now), nodes.lease_time)
   if shares.first_where(share => share.logs.has(log))?.reader is some(reader) {
-    return :unclaimed(:due_to(holder(nodes, links, reader)))
+    return :unclaimed(:due_to(state_of(nodes, links, reader)))
   }
 
-  for id in 0..nodes.readers.size {
-    if holder(nodes, links, id).outage is none { return :unclaimed(:anyone) }
-  }
-
-  :unclaimed(:nobody)
+  :unclaimed(if is_anyone_working(nodes, links) { :anyone } else { :no_working_reader })
 }
 
 spec fn is_working(nodes: Cluster, links: Network, id: ReaderId) -> Bool {
@@ -75,7 +76,7 @@ spec fn has_working_reader(nodes: Cluster, links: Network) -> Bool {
   any id in 0..nodes.readers.size { is_working(nodes, links, id) }
 }
 
-spec fn has_true_outage(nodes: Cluster, links: Network, who: Holder) -> Bool {
+spec fn has_true_outage(nodes: Cluster, links: Network, who: ReaderState) -> Bool {
   who.reader < nodes.readers.size
     and (who.outage is none) == is_working(nodes, links, who.reader)
     and (who.outage == :crashed) == (nodes.readers[who.reader] is none)
@@ -95,14 +96,14 @@ spec fn are_the_blockers(nodes: Cluster, links: Network, log: LogId, found: [Blo
       found.has(:parent(other))
         == (nodes.feed.logs[log].parents.has(other) and not nodes.store.is_finished(other))
     })
-    and found.has(:no_readers) == not has_working_reader(nodes, links)
+    and found.has(:no_working_reader) == not has_working_reader(nodes, links)
     and found.has(:hidden) == (needs_listing and links.hidden.has(log))
     and found.has(:unlisted) == (needs_listing and not links.hidden.has(log))
 }
 
-fn holder(nodes: Cluster, links: Network, reader: ReaderId) -> Holder {
-  if nodes.readers[reader] is none { return Holder { reader, outage: :crashed } }
-  Holder { reader, outage: if links.disconnected.has(reader) { :disconnected } else { none } }
+fn state_of(nodes: Cluster, links: Network, reader: ReaderId) -> ReaderState {
+  if nodes.readers[reader] is none { return ReaderState { reader, outage: :crashed } }
+  ReaderState { reader, outage: if links.disconnected.has(reader) { :disconnected } else { none } }
 }
 
 fn blockers(nodes: Cluster, links: Network, log: LogId) -> List<Blocker> {
@@ -115,24 +116,33 @@ fn blockers(nodes: Cluster, links: Network, log: LogId) -> List<Blocker> {
     if not nodes.store.is_finished(parent) { found.push(:parent(parent)) }
   }
 
-  var is_anyone_working = false
-  for id, slot in nodes.readers {
-    invariant is_anyone_working == any other in 0..id { is_working(nodes, links, other) }
-
-    running = slot else continue
-    if links.disconnected.has(id) { continue }
-    if running.known.parents.has(log) { return found }
-    is_anyone_working = true
+  if not is_anyone_working(nodes, links) {
+    found.push(:no_working_reader)
+  } else if not has_anyone_seen(nodes, links, log) {
+    found.push(if links.hidden.has(log) { :hidden } else { :unlisted })
   }
 
-  found.push(
-    if not is_anyone_working {
-      :no_readers
-    } else if links.hidden.has(log) {
-      :hidden
-    } else {
-      :unlisted
-    }
-  )
   found
+}
+
+fn is_anyone_working(nodes: Cluster, links: Network) -> Bool {
+  claim result == has_working_reader(nodes, links)
+
+  for id, slot in nodes.readers {
+    if slot is not none and not links.disconnected.has(id) { return true }
+  }
+
+  false
+}
+
+// Whether a working reader has seen the log in a listing.
+fn has_anyone_seen(nodes: Cluster, links: Network, log: LogId) -> Bool {
+  claim result == is_seen(nodes, links, log)
+
+  for id, slot in nodes.readers {
+    running = slot else continue
+    if not links.disconnected.has(id) and running.known.parents.has(log) { return true }
+  }
+
+  false
 }

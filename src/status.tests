@@ -11,7 +11,9 @@ fn statuses_after(text: Str) -> List<Status> {
   List.filled_by(run.cluster.feed.logs.size, log => of_log(run.cluster, run.network, log))
 }
 
-fn held_by(reader: ReaderId, outage: Outage? = none) -> Status { :held(Holder { reader, outage }) }
+fn held_by(reader: ReaderId, outage: Outage? = none) -> Status {
+  :held(ReaderState { reader, outage })
+}
 
 const halves = "0s split all at M into a m\n"
 
@@ -32,16 +34,17 @@ test "a hidden log blocks itself and its children, unless a reader had seen it a
 test "a log that's ready can still be held up by its reader" {
   expect statuses_after("300ms show") == [:waiting([])]
   expect statuses_after("800ms crash r1\n3s show")
-    == [:unclaimed(:due_to(Holder { reader: 0, outage: :crashed }))]
+    == [:unclaimed(:due_to(ReaderState { reader: 0, outage: :crashed }))]
   expect statuses_after("3s disconnect r1") == [held_by(0, :disconnected)]
-  expect statuses_after("0s crash r1\n0s disconnect r2\n9s show") == [:waiting([:no_readers])]
+  expect statuses_after("0s crash r1\n0s disconnect r2\n9s show")
+    == [:waiting([:no_working_reader])]
 }
 
 test "what only a disconnected or crashed reader has seen doesn't make a log ready" {
   // r1 has had its first listing, and r2 hasn't.
   expect statuses_after("300ms {each("disconnect", "crash")} r1") == [:waiting([:unlisted])]
   expect statuses_after("300ms hide all\n300ms disconnect r1\n9s show") == [:waiting([:hidden])]
-  expect statuses_after("300ms disconnect r1\n300ms crash r2") == [:waiting([:no_readers])]
+  expect statuses_after("300ms disconnect r1\n300ms crash r2") == [:waiting([:no_working_reader])]
   expect statuses_after("300ms hide all\n300ms disconnect r1\n9s reconnect r1") == [:waiting([])]
 }
 
