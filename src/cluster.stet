@@ -31,7 +31,7 @@ pub type Cluster {
   claim promises.pages_are_in_order(@store.applied)
   claim promises.parents_finish_first(@feed, @store)
   claim promises.logs_finish_at_their_end(@feed, @store)
-  claim promises.nothing_is_skipped_silently(@feed, @store)
+  claim promises.passed_edits_are_accounted_for(@feed, @store)
   claim promises.gaps_have_expired(@feed, @store)
   claim promises.gaps_were_not_applied(@feed, @store)
   claim promises.gaps_are_apart(@store)

@@ -43,7 +43,7 @@ pub type Feed {
   pub readonly retention: Duration,
   pub readonly now: Duration = 0s,
   pub readonly edit_count: Size = 0,
-  open_logs: List<LogId>,  // Lets `publish` skip the closed logs.
+  open_logs: List<LogId>,  // So that `publish` needn't search the closed logs.
 }
   claim every log in @open_logs { log < @logs.size and not @logs[log].is_closed() }
   claim every log in @logs { log.titles.has(log.titles.from) }
@@ -283,7 +283,7 @@ pub fn Feed.list(self, wanted: Set<LogId>, left_out: Set<LogId>) -> List<Listed>
   listing
 }
 
-// A batch skips only expired edits, copies the rest, and is last only at the end of a closed log.
+// A batch leaves out only expired edits, copies the rest, and is last only at a closed log's end.
 pub spec fn Feed.is_true_batch(self, batch: Batch) -> Bool {
   if batch.log >= @logs.size { return false }
   log = @logs[batch.log]

@@ -1,5 +1,5 @@
 // The layout that both input files share: each line is a time and then what happens at that time.
-// Blank lines, and those that begin with #, are skipped.
+// Blank lines, and those that begin with #, are ignored.
 import time
 import ./limits { max_time }
 import ./overflow
@@ -69,7 +69,7 @@ fn problem_with_time(word: Str) -> Text {
   }
 }
 
-test "comments and blank lines are skipped, and times may tie" {
+test "comments and blank lines are ignored, and times may tie" {
   expect timed_lines("# a note\n\n 1m30s\ta b \r\n90s c")
     == [Line { number: 3, at: 90s, rest: "a b" }, Line { number: 4, at: 90s, rest: "c" }]
 }

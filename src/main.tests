@@ -46,7 +46,7 @@ test "it exits with 0 only if every edit was applied" with scenarios {
   })
 }
 
-test "a reader that goes away ends the tool with 141" with scenarios {
+test "it exits with 141 if the output's pipe is closed" with scenarios {
   with_tool(() => {
     process = start_command("edits script")
     process.close_output()

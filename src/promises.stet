@@ -38,7 +38,8 @@ pub spec fn is_in_a_gap(gaps: [Gap], log: Int, at: Int) -> Bool {
   any gap in gaps { gap.log == log and gap.from <= at < gap.to }
 }
 
-pub spec fn nothing_is_skipped_silently(source: Feed, saved: Store) -> Bool {
+// So no edit goes missing silently.
+pub spec fn passed_edits_are_accounted_for(source: Feed, saved: Store) -> Bool {
   every log in 0..source.logs.size {
     every at, made in source.logs[log].edits {
       if at < saved.position(log) {

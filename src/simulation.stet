@@ -118,6 +118,8 @@ pub fn Simulation.perform(edit self, action: Action) {
     :crash(id) => @cluster.crash(id)
     :restart(id) => @cluster.restart(id)
     :disconnect(id) => @network.disconnect(id)
+    // Reconnecting tells the reader that it has come back, and comebacks can cost it its share. So
+    // one that was never cut off has to be left alone.
     :reconnect(id) => if @network.disconnected.has(id) {
       @network.reconnect(id)
       @cluster.reconnect(id)

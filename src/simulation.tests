@@ -1,7 +1,6 @@
 import random
 import ./audit
 import ./runs { calm }
-import ./script { Step }
 
 const rough = Faults { delay: 800ms, loss: 25, repeats: 25, lag: 4s, omissions: 50 }
 
@@ -16,6 +15,10 @@ fn run(settings: Settings, text: Str) -> Simulation {
   simulation.run_to_end(patience: 2m)
   audit.expect_rules_hold(simulation.cluster)
   simulation
+}
+
+fn Simulation.perform_if_any(edit self, action: Action?) {
+  if action is some(chosen) { @perform(chosen) }
 }
 
 const eventful = """
@@ -93,12 +96,13 @@ test "a run isn't called stuck if a reader is working and nothing is being lost"
     var simulation = Simulation(settings, last_edits)
     simulation.perform(:split(0, "M"))
     simulation.run_to(end)
-    simulation.perform([Action.show, :split(2, "T"), :merge(1, 2)][rng.below(3)])
+    reshapes: List<Action?> = [none, :split(2, "T"), :merge(1, 2)]
+    simulation.perform_if_any(reshapes[rng.below(3)])
 
     survivor = rng.below(reader_count)
     for id in 0..reader_count {
-      fates = [Action.show, :restart(id), :crash(id), :disconnect(id)]
-      simulation.perform(fates[rng.below(if id == survivor { 2 } else { 4 })])
+      fates: List<Action?> = [none, :restart(id), :crash(id), :disconnect(id)]
+      simulation.perform_if_any(fates[rng.below(if id == survivor { 2 } else { 4 })])
     }
 
     simulation.run_to_end(patience: 0s)
@@ -139,8 +143,9 @@ test "a long ancestry isn't called stuck while it's being discovered or finished
 
 test "discovering, starting and finishing a log each count as progress, and claiming it doesn't" {
   var simulation = Simulation(Settings { ..calm, reader_count: 1 }, []), seen = List<Int>()
-  for action in [Action.hide(1), :hide(2), :show, :split(0, "M")] {
-    simulation.perform(action)
+  actions: List<Action?> = [:hide(1), :hide(2), none, :split(0, "M")]
+  for action in actions {
+    simulation.perform_if_any(action)
     simulation.run_to(simulation.now() + tick_interval)
     seen.push(simulation.progress())
   }
@@ -172,23 +177,26 @@ test "restarting a reader that's running wipes its memory" {
   expect simulation.cluster.readers[0]?.known.parents.size == 0
 }
 
-// The steps by which a reader drops out again and again until `end`, and is then back. It's never
+// A time at which the test looks at the run, and then may act on it.
+data Stop { at: Duration, action: Action? = none }
+
+// The stops at which a reader drops out again and again until `end`, and is then back. It's never
 // up for more than three leases. It may be down for too short a time to miss a tick, or for a long
 // one.
-fn dropouts(id: ReaderId, lease: Duration, end: Duration, edit rng: random.Rng) -> List<Step> {
+fn dropouts(id: ReaderId, lease: Duration, end: Duration, edit rng: random.Rng) -> List<Stop> {
   (gone, back) =
     [(Action.crash(id), Action.restart(id)), (:disconnect(id), :reconnect(id))][rng.below(2)]
   up = lease * [1, 4, 6, 9, 20, 80, 300][rng.below(7)] / 100
   down = lease * [0, 1, 4, 6, 20, 76, 98, 110, 450][rng.below(9)] / 100
 
-  var steps = List<Step>(), at = lease * (200 + rng.below(400)) / 100
+  var stops = List<Stop>(), at = lease * (200 + rng.below(400)) / 100
   while at < end {
-    steps.push(Step { at, action: gone })
-    steps.push(Step { at: min(at + down, end), action: back })
+    stops.push(Stop { at, action: gone })
+    stops.push(Stop { at: min(at + down, end), action: back })
     at += down + up
   }
 
-  steps
+  stops
 }
 
 // How many unfinished logs each reader holds.
@@ -213,19 +221,19 @@ test "however its peers keep dropping out, a healthy reader gets their logs unti
   log_count = 1 + rng.below(3)
   for split in [Action.split(0, "M"), :split(2, "T")][..log_count - 1] { simulation.perform(split) }
 
-  var steps = List.filled_by(200, i => Step { at: end * i / 200, action: :show })
+  var stops = List.filled_by(200, i => Stop { at: end * i / 200 })
   for id in 0..reader_count {
-    if id != healthy { steps.append(dropouts(id, lease, end, edit rng)) }
+    if id != healthy { stops.append(dropouts(id, lease, end, edit rng)) }
   }
 
   var time_with_every_log = 0s
-  for step in steps.sorted_by(each_step => each_step.at) {
+  for stop in stops.sorted_by(each_stop => each_stop.at) {
     if simulation.share_sizes()[healthy] == log_count {
-      time_with_every_log += step.at - simulation.now()
+      time_with_every_log += stop.at - simulation.now()
     }
 
-    simulation.run_to(step.at)
-    simulation.perform(step.action)
+    simulation.run_to(stop.at)
+    simulation.perform_if_any(stop.action)
   }
 
   expect time_with_every_log > end / 2

@@ -159,10 +159,10 @@ pub proof fn expired_edits_are_counted(source: Feed, edits: [Edit], expired: Int
 pub proof fn saving_keeps_accounts(source: Feed, before: Store, after: Store, batch: Batch) {
   require source.is_true_batch(batch)
   require identical(after, before) or after.is_after_saving(before, batch)
-  require promises.nothing_is_skipped_silently(source, before)
+  require promises.passed_edits_are_accounted_for(source, before)
   require promises.only_gaps_are_repaired(before), applied_edits_come_first(source, before)
   require ancestors_are_finished(source, before), promises.logs_finish_at_their_end(source, before)
-  claim promises.nothing_is_skipped_silently(source, after)
+  claim promises.passed_edits_are_accounted_for(source, after)
   claim promises.only_gaps_are_repaired(after) and applied_edits_come_first(source, after)
   claim passed_count(after, source.logs.size) - passed_count(before, source.logs.size)
     == after.position(batch.log) - before.position(batch.log)
@@ -178,8 +178,8 @@ pub proof fn saving_keeps_accounts(source: Feed, before: Store, after: Store, ba
 pub proof fn fetching_keeps_accounts(source: Feed, before: Store, after: Store, fetch: Fetch) {
   require fetch.log < source.logs.size
   require identical(after, before) or after.is_after_fetching(before, fetch)
-  require promises.nothing_is_skipped_silently(source, before)
-  claim promises.nothing_is_skipped_silently(source, after)
+  require promises.passed_edits_are_accounted_for(source, before)
+  claim promises.passed_edits_are_accounted_for(source, after)
   claim passed_count(after, source.logs.size) - passed_count(before, source.logs.size)
     == after.position(fetch.log) - before.position(fetch.log)
 
@@ -191,8 +191,8 @@ pub proof fn fetching_keeps_accounts(source: Feed, before: Store, after: Store, 
 
 proof fn saving_accounts_for_edits(source: Feed, before: Store, after: Store, batch: Batch) {
   require source.is_true_batch(batch), after.is_after_saving(before, batch)
-  require promises.nothing_is_skipped_silently(source, before)
-  claim promises.nothing_is_skipped_silently(source, after)
+  require promises.passed_edits_are_accounted_for(source, before)
+  claim promises.passed_edits_are_accounted_for(source, after)
 
   prove every at: Size {
     if batch.start <= at < batch.start + batch.edits.size {
@@ -204,8 +204,8 @@ proof fn saving_accounts_for_edits(source: Feed, before: Store, after: Store, ba
 
 proof fn fetching_accounts_for_edits(source: Feed, before: Store, after: Store, fetch: Fetch) {
   require after.is_after_fetching(before, fetch)
-  require promises.nothing_is_skipped_silently(source, before)
-  claim promises.nothing_is_skipped_silently(source, after)
+  require promises.passed_edits_are_accounted_for(source, before)
+  claim promises.passed_edits_are_accounted_for(source, after)
 
   prove every skip in before.skipped { after.skipped.has(skip) }
 }

@@ -23,7 +23,8 @@ test "with --repair and no gap, nothing is fetched and it exits with 0" with sce
   )
 }
 
-test "a repair refreshes the stale pages, and jumps to where the log had ended" with scenarios {
+test "a repair refreshes the stale pages, and jumps to where the log ended at its last fetch"
+    with scenarios {
   expect_run(
     edit_lines: "1s Ant\n3s Bee | add a photo\n4s Cat\n7s Cat\n8s Dog\n9s Ant | fix the date\n10s Dog\n11.8s Bee\n",
     script_lines: "2.2s crash r1\n10.2s restart r1\n",
