@@ -6,7 +6,7 @@ import ./limits { Delay, Length, Readers, Wait }
 import ./lines { BadLine }
 import ./network { Faults, Percent }
 import ./promises
-import ./report { Plan, Report }
+import ./report { Plan }
 import ./script
 import ./settings { Count, Settings }
 
@@ -127,12 +127,13 @@ fn main() -> u8 {
     return io.report(2, "follow: {system.unquoted_line(e.message)}")
   }
 
-  Report { text, outcome, .. } = report.play(plan)
-  io.with_stdout(add => add(text)) catch e {
+  // The report is kept whole. Taking it apart would spend time on freeing the run, just to exit.
+  ending = report.play(plan)
+  io.with_stdout(add => add(ending.text)) catch e {
     return io.report(3, "follow: the output is incomplete: {e}")
   }
 
-  match outcome {
+  match ending.outcome {
     :complete => 0
     :incomplete => 1
     :repaired => 4
