@@ -1,55 +1,159 @@
 # Following a feed through splits
 
-An encyclopedia publishes its edits through several logs, which split and merge as traffic shifts.
-`follow` simulates readers that follow those logs over a faulty network. They piece the ancestry
-together from late, incomplete listings, share out the logs that are ready, and inherit the work of
-crashed peers, while each page's edits stay in order.
+An encyclopedia publishes its edits in a *feed*, which is made of *logs*. Each log takes the edits to a
+range of page titles. As traffic shifts, a log is split in two, or two are merged. The old logs close,
+and are the *parents* of the new ones. A page's edits can thus be spread over several logs, and they stay
+in order only if each log's parents are read to their ends first.
+
+`follow` simulates *readers* that do this over a faulty network. They piece the ancestry together from
+the feed's *listings* of its logs, which are late and incomplete. They share out the logs that are ready,
+and inherit the work of crashed peers. You give it the edits, and a script of splits, merges and faults.
+It prints what the readers did, and draws the ancestry with what's blocking each log that has to wait.
+
+## A first run
+The command takes two files. The first has the edits, each with a time, a page's title and perhaps a
+summary. This is examples/moon.edits:
+
+```
+1s  Moon | add the date of the eclipse
+4s  Aardvark
+6s  Moon | correct the date
+9s  Moon | cite a source
+```
+
+The second is the script. The feed begins with one log, named `all`, and there are three readers, named
+`r1`, `r2` and `r3`. This script, examples/moon.script, splits that log, crashes a reader, merges the
+halves again and asks for a drawing:
+
+```
+2s  split all at M into early late
+6s  crash r2
+7s  merge early late into calm
+10s show
+```
+
+Build the program and run it. With `--applied`, it prints each edit as a reader applies it.
 
     stet build -o tmp/follow
-    tmp/follow examples/eclipse.edits examples/eclipse.script
-    tmp/follow examples/eclipse.edits examples/outage.script --retention 15s
-    tmp/follow examples/eclipse.edits examples/eclipse.script --applied --loss 40 --seed 7
-
-It prints a timeline, and draws the ancestry at each `show` and at the end. In the drawing, `*` is a
-finished log, `@` is one that a reader holds, and `o` is one that's waiting. From the first run:
+    tmp/follow examples/moon.edits examples/moon.script --applied
 
 ```
- 12.000s  r1 crashes
- 13.000s  early and middle merge into front
- 13.481s  r2 finishes early
- 14.000s  front and sunny merge into calm
- 16.000s  the logs so far:
+  0.836s  r1 begins all
+  1.342s  r1 applies from all: #1 Moon | add the date of the eclipse
+  2.000s  all splits at M into early and late
+  2.347s  r1 finishes all
+  3.223s  r1 begins late
+  3.502s  r2 begins early
+  4.497s  r2 applies from early: #2 Aardvark
+  6.000s  r2 crashes
+  6.321s  r1 applies from late: #3 Moon | correct the date
+  7.000s  early and late merge into calm
+  7.838s  r1 finishes late
+ 10.000s  the logs so far:
 
-       log     titles  applied  status
-*      all     ..          4/4  finished
+     log    titles  applied  status
+*    all    ..          1/1  finished
 |\
-* |    early   ..M         2/2  finished
-| *    late    M..         4/4  finished
-| |\
-| o |  middle  M..S        0/2  waits for a listing that shows it (it's hidden)
-| | @  sunny   S..         2/3  held by r1, crashed
-|/ /
-o |    front   ..S         0/0  waits for middle (not listed)
+@ |  early  ..M         1/1  held by r2, crashed
+| *  late   M..         1/1  finished
 |/
-o      calm    ..          0/2  waits for front (not started) and sunny (r1, crashed)
+o    calm   ..          0/1  waits for early (r2, crashed)
 
- 16.998s  r2 takes over sunny from r1 at position 2
- 17.233s  r2 finishes sunny
+ 11.233s  r1 takes over early from r2 at position 1
+ 11.454s  r1 finishes early
+ 11.824s  r1 begins calm
+ 11.909s  r1 applies from calm: #4 Moon | cite a source
+ 12.000s  the readers have caught up:
+
+     log    titles  applied  status
+*    all    ..          1/1  finished
+|\
+* |  early  ..M         1/1  finished
+| *  late   M..         1/1  finished
+|/
+@    calm   ..          1/1  read by r1
+
+4 edits: 4 applied, 0 lost in gaps, 0 unread
 ```
 
-A drawing counts an expired edit as "expired unread" until it's saved, even if a reader fetched it in
-time and a copy is on its way to the store. That edit may still be applied, so the summary at the end
-has the last word. A log `waits for a live reader` only if every reader is crashed or disconnected. If
-one is back but has yet to check in, the log `waits to be claimed`.
+Edit #4 is made at 9s, and goes into `calm`. That log has to wait for both of its parents, and r2 crashed
+while it held one of them. So the edit isn't applied until r1 has taken `early` over and finished it.
 
-`--help` lists the options for the readers, the network, the listings and the retention. `--readers`
-may be 1,000 at most, `--delay` one hour, and `--lag` and `--patience` 30 days each. The same seed
-gives the same run.
+## Reading the output
+The readers share a *store*, which keeps their work when they crash. A reader *starts* a log by entering
+it in the store, and *claims* it to become its one owner. The timeline says that the first owner *begins*
+it. The owner reads a batch of edits, and *saves* it by sending it to the store. That *applies* the edits,
+and moves the log's *position*, which counts the edits that the readers have got past. So r1 could carry
+on above from position 1, where r2 had left off. A log is *finished* once it's closed and has been saved
+to its end.
 
-The exit code is 0 if the readers caught up with every edit applied, 1 if they got stuck or there was
-a gap without `--repair`, 4 if they caught up after a gap with `--repair`, 2 for bad input, 3 if a
-run's output couldn't be written, and 141 if the output's pipe was closed. `--help` exits with 0, or
-with 101 if it couldn't be written.
+The feed keeps an edit only for a time called the *retention*, and then the edit *expires*. Edits that
+expire unread are reported as a *gap*.
+
+The ancestry is drawn at each `show`, and at the end. In a drawing, `*` is a finished log, `@` is one that
+a reader holds, and `o` is one that's waiting. The titles `..M` are those before M, and `M..` are the
+rest. `0/1` says that the log has one edit, and that none has been applied.
+
+- A drawing counts an expired edit as "expired unread" until it's saved, even if a reader read it in time
+  and it's on its way to the store. That edit may still be applied, so the summary at the end has the
+  last word.
+- A log `waits for a live reader` only if every reader is crashed or disconnected. If one is back but has
+  yet to check in with the store, the log `waits to be claimed`.
+
+After the last line of both files, the run goes on until the readers have *caught up* with every log, or
+have got nowhere for so long that they're called *stuck*. The exit code says how it went:
+
+| Code | What it means |
+|-|-|
+| 0 | The readers caught up, and every edit was applied. |
+| 1 | They got stuck, or there was a gap without `--repair`. |
+| 2 | A file or an option was refused. |
+| 3 | The run's output couldn't be written. |
+| 4 | The readers caught up after a gap, with `--repair` (see "Repairing gaps"). |
+| 102 | The run ran out of memory. |
+| 141 | The output's pipe was closed. |
+
+`--help` exits with 0, or with 101 if it couldn't be written.
+
+## The two files
+The command is `follow [options] EDITS SCRIPT`.
+
+Each line begins with a time, such as `200ms`, `1.5s` or `2m`. Times count from the start of the run,
+can't go back, and may be 30 days (`30d`) at most, though a run may go on past that while the readers
+catch up. Blank lines and those that begin with `#` are ignored. A line ends with LF, CR LF or a CR
+alone, and a file may mix them.
+
+A line of EDITS is `TIME TITLE`, or `TIME TITLE | SUMMARY`.
+
+A comment needs a line of its own. A word that begins with `#` is refused in a title, and anywhere in a
+line of SCRIPT, and so is a tab inside a title in EDITS. A title such as `C#`, tabs around a title, and
+anything in a summary are allowed. Only a line's first word is its time, since `1990s music` is a fair
+title. So `1m 30s Moon` is an edit at 1m to `30s Moon`, and `1m30s Moon` is one to `Moon`.
+
+A line of SCRIPT is a time and then one of these:
+
+| After the time | What happens |
+|-|-|
+| `split LOG at TITLE into A B` | LOG closes. A gets its titles before TITLE, and B the rest. |
+| `merge A B into LOG` | Two neighbors close, and LOG gets the titles of both. |
+| `hide LOG`, `unhide LOG` | The log is left out of every listing, or no longer is. |
+| `crash READER`, `restart READER` | It stops, or starts again knowing nothing. |
+| `disconnect READER`, `reconnect READER` | It keeps running with all its messages lost, or is back. |
+| `pause fetches`, `resume fetches` | Fetches get no answer, or do again. Both are allowed without `--repair`. |
+| `show` | The ancestry is drawn. |
+
+## Options
+`--help` lists the options for the readers, the network, the listings and the retention, with their
+defaults. `--readers` may be 1,000 at most, `--delay` one hour, and `--lag` and `--patience` 30 days each.
+The network's faults are chosen by `--seed`, and the same seed gives the same run.
+
+Here are three larger runs to try. In the first, a log goes missing from the listings. The second is the
+same on a network that loses 40% of its messages. In the third, every reader is down for longer than the
+retention, which leaves gaps.
+
+    tmp/follow examples/eclipse.edits examples/eclipse.script
+    tmp/follow examples/eclipse.edits examples/eclipse.script --applied --loss 40 --seed 7
+    tmp/follow examples/eclipse.edits examples/outage.script --retention 15s
 
 ## Repairing gaps
 An edit holds its whole page. A page's *copy* is the last edit that was applied or refreshed for it,
@@ -103,8 +207,8 @@ gap in all: 4 edits expired unread, from position 8, to Sun | Moon | Solar eclip
 7 pages: 7 up to date, 0 stale
 ```
 
-An heir or a restarted reader carries on from the last fetch that was saved. If the readers get stuck,
-a last line names any stale pages, as in `stale: Cat | Dog`.
+A reader that takes the log over, or restarts, carries on from the last fetch that was saved. If the
+readers get stuck, a last line names any stale pages, as in `stale: Cat | Dog`.
 
 A repair *misses* an edit that's made after it has fetched its way past that title. To jump over one
 would leave its page stale, so the jump stops at the first, and the log is read from there. A repair
@@ -128,6 +232,8 @@ A reader *comes back* when it restarts or is reconnected, and its next check-in 
 that comes back twice, without staying up for 20s in between, is *unsteady* until it has stayed up for
 20s. It gets no share of the logs while a steady peer is live.** A reader is *live* until the store has
 heard nothing from it for 5s. If `--delay` is over 500ms, those waits are 40 and 10 times the delay.
+(A drawing's `waits for a live reader` uses the word in another sense, for one that's running and
+connected.)
 
 So a reader that restarts just once resumes any logs that nobody has taken. If it drops out again
 within 20s, a peer takes them at its second comeback or after 5s of silence, whichever is first. With no
@@ -143,44 +249,7 @@ The rule has limits:
 - Unsteady readers aren't ranked. If all the live ones are unsteady, they share evenly, even if one is
   up far more than another.
 
-## The two files
-Each line begins with a time, such as `200ms`, `1.5s` or `2m`. Times count from the start of the run,
-can't go back, and may be 30 days (`30d`) at most, though a run may go on past that while the readers
-catch up. Blank lines and those that begin with `#` are skipped. A line ends with LF, CR LF or a CR
-alone, and a file may mix them.
-
-A line of EDITS is `TIME TITLE`, or `TIME TITLE | SUMMARY`.
-
-A comment needs a line of its own. A word that begins with `#` is refused in a title, and anywhere in a
-line of SCRIPT, and so is a tab inside a title in EDITS. A title such as `C#`, tabs around a title, and
-anything in a summary are allowed. Only a line's first word is its time, since `1990s music` is a fair
-title. So `1m 30s Moon` is an edit at 1m to `30s Moon`, and `1m30s Moon` is one to `Moon`.
-
-The feed begins with one log, named `all`, and the readers are `r1`, `r2` and so on. In SCRIPT:
-
-| After the time | What happens |
-|-|-|
-| `split LOG at TITLE into A B` | LOG closes. A gets its titles before TITLE, and B the rest. |
-| `merge A B into LOG` | Two neighbors close, and LOG gets the titles of both. |
-| `hide LOG`, `unhide LOG` | The log is left out of every listing, or no longer is. |
-| `crash READER`, `restart READER` | It stops, or starts again knowing nothing. |
-| `disconnect READER`, `reconnect READER` | It keeps running with all its messages lost, or is back. |
-| `pause fetches`, `resume fetches` | Fetches get no answer, or do again. Both are allowed without `--repair`. |
-| `show` | The ancestry is drawn. |
-
-## How it works
-Readers talk only to the feed, the encyclopedia and a store, which holds a lease, a position and any
-repair for each started log. None of those enforces the ancestry. Twice a second, each reader (src/reader.stet):
-
-1. Asks for a listing, and adds it to what it knows. It asks for missing parents by name.
-2. Checks in with the store, and starts each listed log whose parents the store says are finished.
-3. Works out everyone's even share of the started logs, and claims its own. That takes over the logs
-   of any peer that has been silent for 5s, or for ten times `--delay` if that's longer, or that has
-   lost its share by being unsteady.
-4. Reads its logs. The store applies a batch, records any gap and moves the position in one step,
-   and only for the log's current owner. For a log that's under repair, it fetches and saves the next
-   pages instead.
-
+## What a run costs
 A run's cost grows with its simulated time, even when nothing happens. An idle 30 days take about 15s.
 Two million edits through some 4,400 logs with 8 readers take about 8s and 530 MB. Each tick goes
 through every log that there has been, so twice as long a script takes four times as long: with a
@@ -194,7 +263,27 @@ with 102.
 `--repair` keeps track of every page, and each gap fetches all of its log's pages. Two million edits to
 as many pages take about 9s and 1.2 GB with it, and under 2s and 500 MB without.
 
+## How it works
+Readers talk only to the feed, the encyclopedia and the store, and none of those enforces the ancestry.
+For each started log, the store holds a *lease*, which has its owner, its position and any repair. Twice a
+second, each reader does four things:
+
+1. It asks for a listing, and adds it to what it knows. It asks for missing parents by name.
+2. It checks in with the store, and starts each listed log whose parents the store says are finished.
+3. It works out everyone's even share of the started logs, and claims its own. That takes over the logs
+   of any peer that has been silent for 5s, or for ten times `--delay` if that's longer, or that has
+   lost its share by being unsteady.
+4. It reads its logs. The store applies a batch, records any gap and moves the position in one step,
+   and only for the log's current owner, so nothing is replayed after a crash. For a log that's under
+   repair, the reader fetches and saves the next pages instead.
+
+Those rules are in src/reader.stet. src/cluster.stet says what each message does, src/simulation.stet
+chooses when it arrives, and src/report.stet plays the script and writes the output. Each module's tests
+are beside it, and those of the whole command are in src/command, by topic.
+
 ## What's proved
+`stet prove` checks the proofs, and `stet test --scripts` runs the tests.
+
 These hold after any sequence of edits, splits, merges, crashes and restarts, however messages are
 lost, repeated or reordered, and whatever listings leave out (src/promises.stet, src/cluster.stet):
 
@@ -268,9 +357,9 @@ or omitted, and fetches aren't paused. Others check that a healthy reader takes 
 keep dropping out, at many rhythms, and that they get their shares back once they stay up.
 
 Besides fixed cases, random runs check each printed event, the last picture's rows and the summary
-against the spec, with and without repairs (src/report.tests). Others take away a waiting log's
-blockers, and check that it starts just then (src/status.tests). The lines of the drawing are checked
-only on fixed cases.
+against a model of the spec, with and without repairs (src/report.tests, src/onlooker.tests). Others take
+away a waiting log's blockers, and check that it starts just then (src/status.tests). The lines of the
+drawing are checked only on fixed cases.
 
 Indexes and arithmetic that aren't proved safe are checked at run time, and so is that some open log
 holds each edit's title. The proofs don't rule out a panic there, or a run that never ends.
