@@ -139,7 +139,7 @@ A line of SCRIPT is a time and then one of these:
 | `hide LOG`, `unhide LOG` | The log is left out of every listing, or no longer is. |
 | `crash READER`, `restart READER` | It stops, or starts again knowing nothing. |
 | `disconnect READER`, `reconnect READER` | It keeps running with all its messages lost, or is back. |
-| `pause fetches`, `resume fetches` | Fetches get no answer, or do again. Both are allowed without `--repair`. |
+| `pause fetches`, `resume fetches` | A repair's fetches (see "Repairing gaps") get no answer, or do again. Both are allowed without `--repair`. |
 | `show` | The ancestry is drawn. |
 
 ## Options
@@ -251,14 +251,15 @@ The rule has limits:
 
 ## What a run costs
 A run's cost grows with its simulated time, even when nothing happens. An idle 30 days take about 15s.
-Two million edits through some 4,400 logs with 8 readers take about 8s and 530 MB. Each tick goes
-through every log that there has been, so twice as long a script takes four times as long: with a
-split or a merge every 2s, 6,000 logs take about 10s, and 12,000 about 50s. Each reader hears of
-every other, so the cost also grows with the square of `--readers`. 1,000 take about 4s for each
-simulated minute. A long `--delay` keeps more messages in memory, and how many depends on the input. With
-one edit and no script, `--delay 1h --readers 200` takes about 1.4 GB, and 1,000 readers take over
-17 GB. With the eclipse examples, those 200 take over 7 GB. Running out of memory ends the run
-with 102.
+Two million edits through some 4,400 logs with 8 readers take about 8s and 530 MB. Twice a simulated
+second, each reader goes through every log that there has been, so twice as long a script takes four times
+as long: with a split or a merge every 2s, 6,000 logs take about 10s, and 12,000 about 50s.
+
+Each reader hears of every other, so the cost also grows with the square of `--readers`. 1,000 take about
+4s for each simulated minute. A long `--delay` keeps more messages in memory, and how many depends on the
+input. With one edit and no script, `--delay 1h --readers 200` takes about 1.4 GB, and 1,000 readers take
+over 17 GB. With the eclipse examples, those 200 take over 7 GB. Running out of memory ends the run with
+exit code 102.
 
 `--repair` keeps track of every page, and each gap fetches all of its log's pages. Two million edits to
 as many pages take about 9s and 1.2 GB with it, and under 2s and 500 MB without.
